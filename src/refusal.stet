@@ -6,4 +6,6 @@ pub table Refusal | message: Str {
   in_a_house      | "you're already in a house."
   name_taken      | "someone in that house has that name."
   house_full      | "that house already has eight housemates."
+  flap_taken      | "that flap already has a chore under it."
+  chore_written   | "that chore is already under a flap."
 }

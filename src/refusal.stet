@@ -8,4 +8,6 @@ pub table Refusal | message: Str {
   house_full      | "that house already has eight housemates."
   flap_taken      | "that flap already has a chore under it."
   chore_written   | "that chore is already under a flap."
+  not_dealt       | "nobody was dealt that chore today."
+  ranked_worse    | "you ranked that chore worse than your own."
 }

@@ -10,4 +10,6 @@ pub table Refusal | message: Str {
   chore_written   | "that chore is already under a flap."
   not_dealt       | "nobody was dealt that chore today."
   ranked_worse    | "you ranked that chore worse than your own."
+  wrong_phase     | "this isn't the time for that. Type look to see what is."
+  not_your_turn   | "it isn't your turn to write."
 }

@@ -41,7 +41,7 @@ pub type Game {
 pub fn Game.new(size: HouseSize) -> Game { Game { size, phase: :ranking(List.filled(size, none)) } }
 
 // The first writer is one seat further on each day.
-fn Game.writer(self, turn: Int) -> Int { (@days.size + turn) % @size }
+pub fn Game.writer(self, turn: Int) -> Int { (@days.size + turn) % @size }
 
 // Counting goes the other way round, so the first to write is the last to be counted. That order is
 // its own inverse: this gives both a turn's seat and a seat's turn.

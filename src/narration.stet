@@ -1,0 +1,174 @@
+// Puts a game into words for one housemate. All that a player learns of a game passes through
+// here, so this is where secrets are kept. A line that asks for a move begins with "> ".
+import unicode
+import ./chores { Chore, Ranking }
+import ./game { Event, Game, Move }
+import ./swaps { Market }
+import ./teller { Flap, Opening, Teller }
+
+const day_names = ["Monday", "Tuesday", "Wednesday", "Thursday", "Friday", "Saturday", "Sunday"]
+
+// A game as it's seen from one seat. `names` is in the order of the seats.
+pub data View { game: read Game, names: [Text], seat: Int }
+
+// Describes an event of the move that has just been played.
+pub fn View.describe(self, event: Event) -> Text {
+  match event {
+    :moved(mover, move) if mover == @seat => own_move(move)
+    :moved(mover, move) => "{@names[mover]} {seen_by_others(move)}."
+    :day_began(day) => @morning(day)
+    :dealt(owner, opening) => count(@names[owner], opening)
+    :day_ended(market) => @evening(market)
+    :week_ended => @standings()
+  }
+}
+
+fn own_move(move: Move) -> Text {
+  match move {
+    :rank(ranking) => "Your misery for each chore: {with_misery(ranking.order, ranking)}."
+    :write(writing) => "You write {writing.chore.name} under flap {writing.flap}."
+    :pick(pick) => "You pick {pick.word} and {pick.number}."
+    :point(chore) => "You point at {chore.name}."
+  }
+}
+
+fn seen_by_others(move: Move) -> Text {
+  match move {
+    :rank(_) => "has ranked the chores"
+    :write(writing) => "writes something under flap {writing.flap}"
+    :pick(_) => "has picked"
+    :point(_) => "is ready to point"
+  }
+}
+
+fn with_misery(chores: [Chore], ranking: Ranking) -> Text {
+  ranking.order
+    .filter(chore => chores.has(chore))
+    .map(chore => "{chore.name} {ranking.misery(chore)}")
+    .join(", ")
+}
+
+fn numbers(flaps: [Flap]) -> Text { flaps.map(flap => "{flap}").join(" ") }
+
+fn View.names_of(self, seats: [Int]) -> List<Text> { seats.map(seat => @names[seat]) }
+
+fn View.morning(self, day: Int) -> Text {
+  "\n=== {day_names[day]} ===\n{@names[@game.writer(0)]} writes first. {@counting_order()}"
+}
+
+fn View.counting_order(self) -> Text {
+  order = @names_of(@game.counting_seats()).join(", then ")
+  "The count will begin at flap {@game.first_flap()}, for {order}."
+}
+
+fn count(name: Str, opening: Opening) -> Text {
+  Opening { fold, pick, found } = opening
+  letters = pick.word.char_list().map(letter => "{unicode.upper_char(letter)}").join("-")
+  """
+    {name} counts round {numbers(fold.flaps)}: {letters} and {pick.number} more opens flap {found.flap}.
+        "{found.chore.fortune}" {name} gets {found.chore.name}.
+    """
+}
+
+fn View.evening(self, market: Market) -> Text {
+  var lines: List<Text> = ["Everyone points!"]
+  for seat, wanted in market.wants {
+    chore = market.dealt[wanted].name
+    aim = if wanted == seat { "keeps {chore}" } else { "points at {@names[wanted]}'s {chore}" }
+    lines.push("    {@names[seat]} {aim}")
+  }
+
+  circles = market.circles()
+  if circles.is_empty() { lines.push("No circle closes, so nobody escapes.") }
+  for circle in circles {
+    lines.push("A circle closes: {@names_of(circle + [circle[0]]).join(" -> ")}.")
+  }
+
+  held = market.settle()
+  jobs = List.filled_by(held.size, seat => "{@names[seat]} does {held[seat].name}")
+  misery = market.rankings[@seat].misery(held[@seat])
+  lines.push("Today {jobs.join(", ")}.")
+  lines.push("Your misery is {misery} today, and {@game.total_misery(@seat)} for the week.")
+  lines.join("\n")
+}
+
+fn View.standings(self) -> Text {
+  var lines: List<Text> = ["\n=== The week's misery ==="]
+  seats = List.filled_by(@game.size, seat => seat)
+  for seat in seats.sorted_by(each => @game.total_misery(each)) {
+    total = @game.total_misery(seat)
+    lines.push("    {"{total}".pad_start(2)} {"#".repeat(total)} {@names[seat]}")
+  }
+
+  winners = @names_of(@game.winners())
+  verb = if winners.size == 1 { "wins" } else { "share the win" }
+  lines.push("{winners.join(" and ")} {verb}!")
+  lines.join("\n")
+}
+
+// Shows what this housemate needs to know for their move, and asks for it.
+pub fn View.prompt(self) -> Text {
+  match @game.phase {
+    :ranking(_) => """
+      The chores: {Chore.all.map(chore => chore.name).join(", ")}.
+      > Rank them in secret, least hated first. Initials will do, as in: rank c s l d v i b t
+      """
+    :writing(teller) => """
+      {@drawing(teller)}
+      Left to write, with your misery: {with_misery(teller.unwritten_chores(), @ranking())}.
+      > Your turn: write CHORE FLAP. The blank flaps are {numbers(teller.blank_flaps())}.
+      """
+    :picking(teller, _) => """
+      {@drawing(teller)}
+      {@counting_order()}
+      Each count steps once per letter, then NUMBER more, going on from where the last one ended.
+      > In secret: pick WORD NUMBER, with a number from 1 to 8.
+      """
+    :pointing(market, _) => @pointing_prompt(market)
+    :over => "The week is over."
+  }
+}
+
+fn View.ranking(self) -> read Ranking { @game.rankings[@seat] }
+
+fn View.pointing_prompt(self, market: Market) -> Text {
+  own = market.dealt[@seat]
+  better = market.dealt.filter(chore => @ranking().misery(chore) < @ranking().misery(own))
+  wishes = if better.is_empty() {
+    "Nobody has a chore that you'd rather do."
+  } else {
+    "You'd rather have: {with_misery(better, @ranking())}."
+  }
+
+  """
+    You have {own.name}, for {@ranking().misery(own)} misery. {wishes}
+    > In secret: point CHORE. To keep yours, point {own.name}.
+    """
+}
+
+// The teller from above, with its flaps running clockwise.
+fn View.drawing(self, teller: Teller) -> Text {
+  labels = List.filled_by(8, i => @flap_label(teller, i + 1))
+  width = labels.map(label => label.char_count()).max() else panic("there are flaps")
+  [a, b, c, d, e, f, g, h] = labels.map(label => label.pad_end(width)) else panic("there are eight")
+  edge = "-".repeat(width + 2)
+  rows = [
+    "/{edge}+{edge}+{edge}\\",
+    "| {a} | {b} | {c} |",
+    "| {h} |{"*".repeat(width + 2)}| {d} |",
+    "| {g} | {f} | {e} |",
+    "\\{edge}+{edge}+{edge}/",
+  ]
+  rows.map(row => "    {row}").join("\n")
+}
+
+// A flap shows who wrote on it, and only its writer is reminded of the chore.
+fn View.flap_label(self, teller: Teller, flap: Int) -> Text {
+  turn = teller.writings.find_where(writing => writing.flap == flap) else return "{flap}"
+  writer = @game.writer(turn)
+  if writer == @seat {
+    "{flap} {teller.writings[turn].chore.name}"
+  } else {
+    "{flap} ({@names[writer]})"
+  }
+}

@@ -1,16 +1,30 @@
 // Turns a line that a player typed into a command.
 import unicode
+import ./chores { Chore, Ranking }
+import ./game { Move }
 import ./refusal { Refusal }
+import ./teller { Flap, Pick, Writing }
 
 const max_name_length = 20
 
-pub type Command = nothing | help | quit | join(house: Text, name: Text)
+pub type Command = nothing | help | quit | join(house: Text, name: Text) | act(Action)
+
+// What a housemate can do in their house.
+pub type Action = look | say(Text) | start | play(Move)
 
 pub const help_text = """
   Commands:
     join HOUSE NAME   move into a house, which is made if it's new
+    start             begin a week, once three to eight are in
+    rank CHORE...     rank all eight chores, least hated first
+    write CHORE FLAP  on your turn, hide a chore under a flap
+    pick WORD NUMBER  choose your count: a step for each letter, then NUMBER more
+    point CHORE       ask for a chore you'd rather have, or keep your own
+    say MESSAGE       talk to your housemates
+    look              see where things stand
     help              show this list
     quit              leave
+  A chore's misery is its place in your ranking. The lowest total after seven days wins.
   """
 
 pub fn parse(line: [u8]) -> Command fails Refusal {
@@ -26,9 +40,41 @@ pub fn parse(line: [u8]) -> Command fails Refusal {
     ["quit"] => :quit
     ["join", house, name] if is_name(house) and is_name(name) => :join(house, name)
     ["join", ..] => fail Refusal.join_usage
+    ["look"] => :act(:look)
+    ["start"] => :act(:start)
+    ["say", _, ..] => :act(:say((typed.trim().cut(' ').1 else fail Refusal.unknown_command).trim()))
+    else => :act(:play(parse_move(lowered.replace(",", " ").words().list())))
+  }
+}
+
+fn parse_move(words: [Str]) -> Move fails Refusal {
+  match words {
+    ["rank", ..] => {
+      :rank(Ranking.of(words[1..].map(word => parse_chore(word))) else fail Refusal.rank_usage)
+    }
+    ["write", chore, flap] => {
+      :write(Writing {
+        chore: parse_chore(chore),
+        flap: parse_flap(flap) else fail Refusal.write_usage,
+      })
+    }
+    ["write", ..] => fail Refusal.write_usage
+    ["pick", word, number] if word.char_list().all(c => unicode.is_letter(c)) => {
+      :pick(Pick { word, number: parse_flap(number) else fail Refusal.pick_usage })
+    }
+    ["pick", ..] => fail Refusal.pick_usage
+    ["point", chore] => :point(parse_chore(chore))
+    ["point", ..] => fail Refusal.point_usage
     else => fail Refusal.unknown_command
   }
 }
+
+// Any beginning of a chore's name will do.
+fn parse_chore(word: Str) -> Chore fails Refusal {
+  Chore.all.first_where(chore => chore.name.starts_with(word)) else fail Refusal.no_such_chore
+}
+
+fn parse_flap(word: Str) -> Flap? { Flap.of(try word.parse_digits(10)) }
 
 fn is_name(word: Str) -> Bool {
   word.char_count() <= max_name_length

@@ -23,3 +23,32 @@ test "control characters and broken UTF-8 are refused" {
 test "no line makes the parser panic" (line: List<u8>) {
   _ = parse(line) catch _ { return }
 }
+
+test "chores can be shortened, and set apart by commas" {
+  expect parse("rank v, toi,shopping l i d c b") is :act(:play(:rank(ranking)))
+    and ranking.order == Chore.all.reversed()
+  expect parse("write Dish 8") == :act(:play(:write(Writing { flap: 8, chore: :dishes })))
+  expect parse("point t") == :act(:play(:point(:toilet)))
+  expect parse("point toilets") fails :no_such_chore
+}
+
+test "a ranking needs each chore once" {
+  expect parse(
+    each("rank", "rank b c d", "rank b c d i l s t t", "rank b c d i l s t v b")
+  ) fails :rank_usage
+}
+
+test "a pick is a word of letters and a number from 1 to 8" {
+  expect parse("pick Blue 8") == :act(:play(:pick(Pick { word: "blue", number: 8 })))
+  expect parse("pick {each("3", "r2d2 3", "red", "3 red", "dark red 3")}") fails :pick_usage
+}
+
+test "a number has to be on the teller" {
+  number = each("0", "9", "-1", "+1", "one", "9".repeat(30))
+  expect parse("pick red {number}") fails :pick_usage
+  expect parse("write bins {number}") fails :write_usage
+}
+
+test "a message keeps its case and commas" {
+  expect parse(" SAY  Bob, take my bins ") == :act(:say("Bob, take my bins"))
+}

@@ -55,6 +55,87 @@ test "of two who ask for the eighth place at once, only one gets it" with scenar
   })
 }
 
+// Everyone makes the plainest move that they're asked for, until nobody is asked for one. Returns
+// what each was told.
+fn play_on(names: [Str]) -> List<Text> {
+  var heard = List.filled(names.size, Text("")), has_moved = true
+  while has_moved {
+    has_moved = false
+    for i, name in names {
+      var news = send(name, "look\n")
+      if answer_to(news) is some(move) {
+        news.add(send(name, "{move}\n"))
+        has_moved = true
+      }
+
+      expect not news.contains("Sorry")
+      heard[i].add(news)
+    }
+  }
+
+  heard
+}
+
+fn answer_to(news: Str) -> Text? {
+  lines = news.lines()
+  words = (try lines.last()).words().list()
+  match words {
+    [">", "Rank", ..] => "rank b c d i l s t v"
+    [">", "Your", "turn:", ..] => {
+      chore = try (try lines[lines.size - 2].cut_text("misery: ").1).words().first()
+      "write {chore} {words[10].trim_suffix(".")}"
+    }
+    [">", "In", "secret:", "pick", ..] => "pick green 3"
+    [">", "In", "secret:", "point", ..] => "point {words[words.size - 1].trim_suffix(".")}"
+    else => none
+  }
+}
+
+test "three play a week, and can then start another" with scenarios {
+  with_server(() => {
+    move_in("flat", ["ann", "bob"])
+    expect send("ann", "start\n") == "Sorry, it takes three housemates to start.\n"
+    expect send("ann", "point bins\n") == "Sorry, the week hasn't started.\n"
+    move_in("flat", ["cat"])
+    expect send("cat", "start\n").starts_with("cat starts the week.")
+    expect send("dan", "join flat dan\n").ends_with("in the middle of a week.\n")
+    expect send("dan", "look\n") == "Sorry, join a house first: join HOUSE NAME\n"
+
+    for heard in play_on(["ann", "bob", "cat"]) {
+      expect heard.count("Everyone points!") == 7 and heard.count("The week's misery") == 1
+    }
+
+    move_in("flat", ["dan"])
+    expect send("dan", "start\n").contains("> Rank them")
+  })
+}
+
+test "when all start and rank at once, there's one week and one Monday" with scenarios {
+  with_server(() => {
+    names: List<Str> = ["ann", "bob", "cat"]
+    move_in("flat", names)
+    replies = simulate(only: [], () => {
+      tasks.map(names, name => send(name, "start\nrank b c d i l s t v\n"))
+    })
+
+    for reply in replies {
+      expect reply.count("starts the week") == 1 and reply.count("Monday") == 1
+    }
+
+    expect replies.count(reply => reply.contains("> Your turn")) == 1
+  })
+}
+
+test "talk reaches the house, marked as the speaker's" with scenarios {
+  with_server(() => {
+    move_in("flat", ["ann", "bob"])
+    move_in("barn", ["zed"])
+    expect send("ann", "say Swap?\n") == "<ann> Swap?\n"
+    expect receive("bob") == "<ann> Swap?\n"
+    expect receive("zed") == ""
+  })
+}
+
 test "a housemate's typo is forgiven, but a stranger's closes the connection" with scenarios {
   with_server(() => {
     move_in("flat", ["ann"])

@@ -9,7 +9,7 @@ import ./teller { Flap, Opening, Teller }
 const day_names = ["Monday", "Tuesday", "Wednesday", "Thursday", "Friday", "Saturday", "Sunday"]
 
 // A game as it's seen from one seat. `names` is in the order of the seats.
-pub data View { game: read Game, names: [Text], seat: Int }
+pub data View { game: read Game, names: List<Text>, seat: Int }
 
 // Describes an event of the move that has just been played.
 pub fn View.describe(self, event: Event) -> Text {
@@ -104,6 +104,15 @@ fn View.standings(self) -> Text {
   verb = if winners.size == 1 { "wins" } else { "share the win" }
   lines.push("{winners.join(" and ")} {verb}!")
   lines.join("\n")
+}
+
+// The day, and this housemate's own ranking and total.
+pub fn View.summary(self) -> Text {
+  if @game.phase is :ranking(_) { return "The chores are being ranked." }
+  """
+    It's {day_names[@game.days.size]}, and your misery so far is {@game.total_misery(@seat)}.
+    {own_move(:rank(@ranking()))}
+    """
 }
 
 // Shows what this housemate needs to know for their move, and asks for it.

@@ -12,4 +12,13 @@ pub table Refusal | message: Str {
   ranked_worse    | "you ranked that chore worse than your own."
   wrong_phase     | "this isn't the time for that. Type look to see what is."
   not_your_turn   | "it isn't your turn to write."
+  not_in_a_house  | "join a house first: join HOUSE NAME"
+  too_few         | "it takes three housemates to start."
+  under_way       | "that house is in the middle of a week."
+  not_started     | "the week hasn't started."
+  no_such_chore   | "that isn't one of the chores."
+  rank_usage      | "type rank and then all eight chores, once each, least hated first."
+  write_usage     | "type write CHORE FLAP, with a flap from 1 to 8."
+  pick_usage      | "type pick WORD NUMBER, with a word of letters and a number from 1 to 8."
+  point_usage     | "type point CHORE."
 }

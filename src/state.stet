@@ -2,6 +2,7 @@
 // change runs on a draft, so if it's refused or panics, the state stays as it was.
 import shared_state { SharedState, Table, Tx, Visitor }
 import tasks
+import ./commands { Action }
 import ./house { House }
 import ./refusal { Refusal }
 
@@ -55,8 +56,14 @@ pub fn State.is_in_a_house(self, client: Int) -> Bool { @clients.at(client).hous
 
 pub fn State.join(edit self, edit tx: Tx, client: Int, house_name: Str, name: Str) fails Refusal {
   if @is_in_a_house(client) { fail Refusal.in_a_house }
-  @houses.get_or_insert(house_name, House(house_name)).join(client, name)
+  @houses.get_or_insert(house_name, House(house_name, Random.below(1 << 62))).join(client, name)
   @clients.at_to_edit(client).house = house_name
+  @deliver(edit tx, house_name)
+}
+
+pub fn State.act(edit self, edit tx: Tx, client: Int, action: Action) fails Refusal {
+  house_name = copy @clients.at(client).house else fail Refusal.not_in_a_house
+  @houses.at_to_edit(house_name).act(client, action)
   @deliver(edit tx, house_name)
 }
 

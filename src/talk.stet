@@ -70,6 +70,7 @@ fn run_command(edit state: State, edit tx: Tx, client: Int, command: Command) fa
     :help => state.tell(edit tx, client, commands.help_text)
     :quit => state.dismiss(edit tx, client, "Goodbye.")
     :join(house, name) => state.join(edit tx, client, house, name)
+    :act(action) => state.act(edit tx, client, action)
   }
 }
 

@@ -7,7 +7,13 @@ import ./teller { Flap, Pick, Writing }
 
 const max_name_length = 20
 
-pub type Command = nothing | help | quit | join(house: Text, name: Text) | act(Action)
+pub type Command =
+  | nothing
+  | help
+  | quit
+  | join(house: Text, name: Text)
+  | rejoin(house: Text, name: Text, key: Text)
+  | act(Action)
 
 // What a housemate can do in their house.
 pub type Action = look | say(Text) | start | play(Move)
@@ -15,6 +21,7 @@ pub type Action = look | say(Text) | start | play(Move)
 pub const help_text = """
   Commands:
     join HOUSE NAME   move into a house, which is made if it's new
+    rejoin ...        take your seat back, with the line you were given on joining
     start             begin a week, once three to eight are in
     rank CHORE...     rank all eight chores, least hated first
     write CHORE FLAP  on your turn, hide a chore under a flap
@@ -40,6 +47,8 @@ pub fn parse(line: [u8]) -> Command fails Refusal {
     ["quit"] => :quit
     ["join", house, name] if is_name(house) and is_name(name) => :join(house, name)
     ["join", ..] => fail Refusal.join_usage
+    ["rejoin", house, name, key] => :rejoin(house, name, key)
+    ["rejoin", ..] => fail Refusal.rejoin_usage
     ["look"] => :act(:look)
     ["start"] => :act(:start)
     ["say", _, ..] => :act(:say((typed.trim().cut(' ').1 else fail Refusal.unknown_command).trim()))

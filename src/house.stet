@@ -1,5 +1,6 @@
 // One house: who is in it, and what each of them is told. Nothing here waits or uses a port.
 import random
+import sha256
 import ./commands { Action }
 import ./game { Game, HouseSize, max_housemates, min_housemates, Move }
 import ./narration { View }
@@ -8,8 +9,9 @@ import ./refusal { Refusal }
 // A line or several for one connection.
 pub data Notice { client: Int, text: Text }
 
-// A member with no client has lost their connection in the middle of a week.
-data Member { name: Text, client: Int? }
+// A member with no client has lost their connection in the middle of a week. The key lets them
+// back in.
+data Member { name: Text, key: Text, client: Int? }
 
 // `members` is in the order of the seats. There's only a game while a week is under way.
 pub type House {
@@ -27,13 +29,25 @@ pub fn House.is_deserted(self) -> Bool { @members.all(member => member.client is
 // Returns what has been said since the last call, for the caller to deliver.
 pub fn House.take_notices(edit self) -> List<Notice> { replace(edit @notices, []) }
 
-pub fn House.join(edit self, client: Int, name: Str) fails Refusal {
+pub fn House.join(edit self, client: Int, name: Str, key: Str) fails Refusal {
   if @game is not none { fail Refusal.under_way }
   if @members.any(member => member.name == name) { fail Refusal.name_taken }
   if @members.size >= max_housemates { fail Refusal.house_full }
 
-  @members.push(Member { name, client })
+  @members.push(Member { name, key, client })
+  @tell(@members.size - 1, "If you're cut off during a week, type: rejoin {@name} {name} {key}")
   @tell_everyone("{name} moves into {@name}. {@lobby()}")
+}
+
+// Returns the client that had the seat until now, if the server hadn't noticed it go.
+pub fn House.rejoin(edit self, client: Int, name: Str, key: Str) -> Int? fails Refusal {
+  seat = @members.find_where(member => member.name == name) else fail Refusal.no_such_seat
+  if not sha256.constant_time_eq(key, @members[seat].key) { fail Refusal.no_such_seat }
+
+  replaced = replace(edit @members[seat].client, client)
+  @tell_everyone("{name} is back.")
+  @tell(seat, @outlook(seat))
+  replaced
 }
 
 pub fn House.disconnect(edit self, client: Int) {

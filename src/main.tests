@@ -126,6 +126,55 @@ test "when all start and rank at once, there's one week and one Monday" with sce
   })
 }
 
+// Starts a week for ann, bob and cat, and returns the line that lets cat back in.
+fn start_week() -> Text {
+  move_in("flat", ["ann", "bob"])
+  welcome = send("cat", "join flat cat\n")
+  expect not receive("ann").contains("rejoin")
+  _ = send("ann", "start\n")
+  for name in ["bob", "cat"] { _ = receive(name) }
+  "{(welcome.cut_text("type: ").1 else panic("there's no key")).lines()[0]}\n"
+}
+
+test "a seat and its ranking are kept for whoever has the key" with scenarios {
+  with_server(() => {
+    rejoin = start_week()
+    _ = send("cat", "rank v t s l i d c b\n")
+    close("cat")
+    expect send("ann", "rank b c d i l s t v\n").contains("cat has lost their connection.")
+    _ = send("bob", "rank b c d i l s t v\n")
+
+    wrong_key = "rejoin flat cat {"0".repeat(32)}\n"
+    for i, line in [wrong_key, rejoin.replace("cat", "bob"), rejoin.replace("flat", "barn")] {
+      reply = write_bytes("thief{i}", line, 1s)
+      expect reply.bytes().contains("no seat is being kept") and reply.is_closed()
+    }
+
+    expect send("cat", rejoin).contains("for each chore: vacuuming 1, toilet 2")
+    expect play_on(["ann", "bob", "cat"])[2].contains("The week's misery")
+  })
+}
+
+test "of those who rejoin one seat at once, only the last keeps it" with scenarios {
+  with_server(() => {
+    rejoin = start_week()
+    replies = simulate(only: [], () => tasks.map_index(3, i => write_bytes("new{i}", rejoin, 1s)))
+    expect replies.count(reply => not reply.is_closed()) == 1
+    expect receive("cat") == "You have rejoined on another connection.\n"
+    expect receive("ann") == "cat is back.\n".repeat(3)
+  })
+}
+
+test "a house is forgotten once nobody is connected to it" with scenarios {
+  with_server(() => {
+    rejoin = start_week()
+    for name in ["ann", "bob", "cat"] { close(name) }
+    wait(1s)
+    expect send("cat", rejoin).contains("no seat is being kept")
+    expect send("dan", "join flat dan\n").contains("Housemates: dan.")
+  })
+}
+
 test "talk reaches the house, marked as the speaker's" with scenarios {
   with_server(() => {
     move_in("flat", ["ann", "bob"])
@@ -142,7 +191,7 @@ test "a housemate's typo is forgiven, but a stranger's closes the connection" wi
     expect send("ann", "hlep\nhelp\n").contains("Commands:")
 
     reply = write_bytes("stranger", "EHLO example\njoin flat bob\n", 1s)
-    expect reply.bytes().ends_with("begin with join.\n") and reply.is_closed()
+    expect reply.bytes().ends_with("begin with join or rejoin.\n") and reply.is_closed()
     expect receive("ann") == ""
   })
 }

@@ -21,4 +21,6 @@ pub table Refusal | message: Str {
   write_usage     | "type write CHORE FLAP, with a flap from 1 to 8."
   pick_usage      | "type pick WORD NUMBER, with a word of letters and a number from 1 to 8."
   point_usage     | "type point CHORE."
+  rejoin_usage    | "type rejoin HOUSE NAME KEY, as you were told when you joined."
+  no_such_seat    | "no seat is being kept for that house, name and key."
 }

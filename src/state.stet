@@ -1,5 +1,6 @@
 // The state that all connections share: the houses, and what each client has yet to be sent. A
 // change runs on a draft, so if it's refused or panics, the state stays as it was.
+import codec
 import shared_state { SharedState, Table, Tx, Visitor }
 import tasks
 import ./commands { Action }
@@ -56,7 +57,21 @@ pub fn State.is_in_a_house(self, client: Int) -> Bool { @clients.at(client).hous
 
 pub fn State.join(edit self, edit tx: Tx, client: Int, house_name: Str, name: Str) fails Refusal {
   if @is_in_a_house(client) { fail Refusal.in_a_house }
-  @houses.get_or_insert(house_name, House(house_name, Random.below(1 << 62))).join(client, name)
+  edit house = @houses.get_or_insert(house_name, House(house_name, Random.below(1 << 62)))
+  house.join(client, name, codec.hex(Random.bytes(16)))
+  @clients.at_to_edit(client).house = house_name
+  @deliver(edit tx, house_name)
+}
+
+pub fn State.rejoin(edit self, edit tx: Tx, client: Int, house_name: Str, name: Str, key: Str)
+    fails Refusal {
+  if @is_in_a_house(client) { fail Refusal.in_a_house }
+  edit house = @houses.get_to_edit(house_name) else fail Refusal.no_such_seat
+  if house.rejoin(client, name, key) is some(replaced) {
+    @clients.at_to_edit(replaced).house = none
+    @dismiss(edit tx, replaced, "You have rejoined on another connection.")
+  }
+
   @clients.at_to_edit(client).house = house_name
   @deliver(edit tx, house_name)
 }

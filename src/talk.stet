@@ -52,12 +52,13 @@ pub fn handle_connection(edit connection: listener.Connection) {
     shared_state.change(Shared, (state, tx) => {
       run_command(edit state, edit tx, session.client, commands.parse(line))
     }) catch refusal {
-      // A housemate may mistype, but a stranger may be speaking some other protocol.
-      is_last = not is_housemate and refusal is :unknown_command | :unprintable
+      // A housemate may mistype, but a stranger may be speaking some other protocol, or guessing
+      // keys.
+      is_last = not is_housemate and refusal is :unknown_command | :unprintable | :no_such_seat
       shared_state.change(Shared, (state, tx) => {
         state.tell(edit tx, session.client, "Sorry, {refusal.message}")
         if is_last {
-          state.dismiss(edit tx, session.client, "Connect again, and begin with join.")
+          state.dismiss(edit tx, session.client, "Connect again, and begin with join or rejoin.")
         }
       })
     }
@@ -70,6 +71,7 @@ fn run_command(edit state: State, edit tx: Tx, client: Int, command: Command) fa
     :help => state.tell(edit tx, client, commands.help_text)
     :quit => state.dismiss(edit tx, client, "Goodbye.")
     :join(house, name) => state.join(edit tx, client, house, name)
+    :rejoin(house, name, key) => state.rejoin(edit tx, client, house, name, key)
     :act(action) => state.act(edit tx, client, action)
   }
 }

@@ -16,7 +16,7 @@ pub type Command =
   | act(Action)
 
 // What a housemate can do in their house.
-pub type Action = look | say(Text) | start | play(Move)
+pub type Action = look | say(Text) | start | skip(name: Text) | play(Move)
 
 pub const help_text = """
   Commands:
@@ -29,8 +29,9 @@ pub const help_text = """
     point CHORE       ask for a chore you'd rather have, or keep your own
     say MESSAGE       talk to your housemates
     look              see where things stand
+    skip NAME         have a stand-in play for someone who has wandered off
     help              show this list
-    quit              leave
+    quit              leave, and let a stand-in finish your week
   A chore's misery is its place in your ranking. The lowest total after seven days wins.
   """
 
@@ -51,6 +52,8 @@ pub fn parse(line: [u8]) -> Command fails Refusal {
     ["rejoin", ..] => fail Refusal.rejoin_usage
     ["look"] => :act(:look)
     ["start"] => :act(:start)
+    ["skip", name] => :act(:skip(name))
+    ["skip", ..] => fail Refusal.skip_usage
     ["say", _, ..] => :act(:say((typed.trim().cut(' ').1 else fail Refusal.unknown_command).trim()))
     else => :act(:play(parse_move(lowered.replace(",", " ").words().list())))
   }

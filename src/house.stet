@@ -5,13 +5,16 @@ import ./commands { Action }
 import ./game { Game, HouseSize, max_housemates, min_housemates, Move }
 import ./narration { View }
 import ./refusal { Refusal }
+import ./stand_in
+
+const time_to_move = 2m  // After this, the others may skip a housemate who is still connected.
 
 // A line or several for one connection.
 pub data Notice { client: Int, text: Text }
 
 // A member with no client has lost their connection in the middle of a week. The key lets them
 // back in.
-data Member { name: Text, key: Text, client: Int? }
+data Member { name: Text, key: Text, client: Int?, has_stand_in: Bool = false }
 
 // `members` is in the order of the seats. There's only a game while a week is under way.
 pub type House {
@@ -19,10 +22,13 @@ pub type House {
   rng: random.Rng,
   members: List<Member> = [],
   game: Game? = none,
+  asked_at: MonotonicTime,  // when the game last asked for a new move
   notices: List<Notice> = [],
 }
 
-pub fn House.new(name: Str, seed: Int) -> House { House { name, rng: random.new(seed) } }
+pub fn House.new(name: Str, seed: Int, now: MonotonicTime) -> House {
+  House { name, rng: random.new(seed), asked_at: now }
+}
 
 pub fn House.is_deserted(self) -> Bool { @members.all(member => member.client is none) }
 
@@ -45,6 +51,7 @@ pub fn House.rejoin(edit self, client: Int, name: Str, key: Str) -> Int? fails R
   if not sha256.constant_time_eq(key, @members[seat].key) { fail Refusal.no_such_seat }
 
   replaced = replace(edit @members[seat].client, client)
+  @members[seat].has_stand_in = false
   @tell_everyone("{name} is back.")
   @tell(seat, @outlook(seat))
   replaced
@@ -54,7 +61,17 @@ pub fn House.disconnect(edit self, client: Int) {
   seat = @seat_of(client)
   if @game is none { return @move_out(seat) }
   @members[seat].client = none
-  @tell_everyone("{@members[seat].name} has lost their connection.")
+  @tell_everyone(
+    "{@members[seat].name} has lost their connection. Wait for them to rejoin, or skip them."
+  )
+}
+
+pub fn House.quit(edit self, client: Int, now: MonotonicTime) {
+  seat = @seat_of(client)
+  if @game is none { return @move_out(seat) }
+  @members[seat].client = none
+  @tell_everyone("{@members[seat].name} walks out, and a stand-in takes over.")
+  @hand_to_stand_in(seat, now)
 }
 
 fn House.move_out(edit self, seat: Int) {
@@ -62,17 +79,22 @@ fn House.move_out(edit self, seat: Int) {
   @tell_everyone("{member.name} moves out.")
 }
 
-pub fn House.act(edit self, client: Int, action: Action) fails Refusal {
+pub fn House.act(edit self, client: Int, action: Action, now: MonotonicTime) fails Refusal {
   seat = @seat_of(client)
+  if replace(edit @members[seat].has_stand_in, false) {
+    @tell_everyone("{@members[seat].name} is back.")
+  }
+
   match action {
     :look => @tell(seat, @outlook(seat))
     :say(message) => @tell_everyone("<{@members[seat].name}> {message}")
-    :start => @start(seat)
-    :play(move) => @play(seat, move)
+    :start => @start(seat, now)
+    :skip(name) => @skip(name, now)
+    :play(move) => @play(seat, move, now)
   }
 }
 
-fn House.start(edit self, seat: Int) fails Refusal {
+fn House.start(edit self, seat: Int, now: MonotonicTime) fails Refusal {
   if @game is not none { fail Refusal.under_way }
   size = HouseSize.of(@members.size) else fail Refusal.too_few
   starter = @members[seat].name
@@ -81,10 +103,30 @@ fn House.start(edit self, seat: Int) fails Refusal {
   @rng.shuffle(edit @members)
   @game = Game(size)
   @tell_everyone("{starter} starts the week. Round the table: {@names().join(", ")}.")
-  @prompt_awaited()
+  @prompt_awaited(now)
 }
 
-fn House.play(edit self, seat: Int, move: Move) fails Refusal {
+fn House.skip(edit self, name: Str, now: MonotonicTime) fails Refusal {
+  seat =
+    @awaited_seats().first_where(each => @members[each].name == name) else fail Refusal.skip_usage
+  if @members[seat].client is not none and now - @asked_at < time_to_move { fail Refusal.too_soon }
+  @tell_everyone("A stand-in plays for {name} until they're back.")
+  @tell(seat, "Type look to take over again.")
+  @hand_to_stand_in(seat, now)
+}
+
+fn House.hand_to_stand_in(edit self, seat: Int, now: MonotonicTime) {
+  @members[seat].has_stand_in = true
+  if @play_stand_ins() { @prompt_awaited(now) }
+}
+
+fn House.play(edit self, seat: Int, move: Move, now: MonotonicTime) fails Refusal {
+  has_moved_on = @make_move(seat, move)
+  if @play_stand_ins() or has_moved_on { @prompt_awaited(now) }
+}
+
+// Returns true if the turn or the phase has changed, so that there's a new move to ask for.
+fn House.make_move(edit self, seat: Int, move: Move) -> Bool fails Refusal {
   edit game = @game else fail Refusal.not_started
   events = game.play(seat, move)
   is_over = game.phase is :over
@@ -92,16 +134,25 @@ fn House.play(edit self, seat: Int, move: Move) fails Refusal {
     @tell(listener, events.map(event => @view(listener).describe(event)).join("\n"))
   }
 
-  if is_over {
-    @end_week()
-  } else if move is :write(_) or events.size > 1 {
-    // The turn or the phase has changed. After any other move, the rest have already been asked.
-    @prompt_awaited()
+  if is_over { @end_week() }
+  move is :write(_) or events.size > 1
+}
+
+// Plays until the game is only waiting for people. Its result is like make_move's.
+fn House.play_stand_ins(edit self) -> Bool {
+  var has_moved_on = false
+  loop {
+    seat =
+      @awaited_seats().first_where(each => @members[each].has_stand_in) else return has_moved_on
+    move = stand_in.choose_move(@game else panic("a week is under way"), seat, edit @rng)
+    is_new = @make_move(seat, move) catch e { panic("a stand-in's move was refused: {e.name}") }
+    has_moved_on = has_moved_on or is_new
   }
 }
 
 fn House.end_week(edit self) {
   @game = none
+  for edit member in @members { member.has_stand_in = false }
   for seat in reverse 0..@members.size {
     if @members[seat].client is none { @move_out(seat) }
   }
@@ -109,7 +160,8 @@ fn House.end_week(edit self) {
   @tell_everyone(@lobby())
 }
 
-fn House.prompt_awaited(edit self) {
+fn House.prompt_awaited(edit self, now: MonotonicTime) {
+  @asked_at = now
   for seat in @awaited_seats() { @tell(seat, @view(seat).prompt()) }
 }
 

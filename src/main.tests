@@ -165,6 +165,36 @@ test "of those who rejoin one seat at once, only the last keeps it" with scenari
   })
 }
 
+test "one housemate can finish a week that the others have left" with scenarios {
+  with_server(() => {
+    _ = start_week()
+    expect send("bob", "quit\n") == "Goodbye.\n"
+    close("cat")
+    expect send("ann", "skip cat\n").contains("A stand-in plays for cat")
+
+    heard = play_on(["ann"])[0]
+    expect heard.count("Everyone points!") == 7
+    expect heard.ends_with("Housemates: ann.\nWaiting for 2 more.\n")
+  })
+}
+
+test "a connected housemate gets two minutes, and can take over again" with scenarios {
+  with_server(() => {
+    _ = start_week()
+    wait(110s)
+    expect send("ann", "skip cat\n").contains("gets two minutes")
+    wait(10s)
+    expect send("ann", "skip cat\n").ends_with("cat has ranked the chores.\n")
+    expect send("ann", "skip cat\n").contains("someone that the game is waiting for")
+
+    expect send("cat", "rank v t s l i d c b\n").contains("cat is back.")
+    _ = play_on(["ann", "bob"])
+    expect send("ann", "look\n").ends_with("Waiting for cat.\n")
+    expect send("ann", "skip cat\n").contains("gets two minutes")
+    expect send("cat", "look\n").contains("for each chore: vacuuming 1, toilet 2")
+  })
+}
+
 test "a house is forgotten once nobody is connected to it" with scenarios {
   with_server(() => {
     rejoin = start_week()

@@ -23,4 +23,6 @@ pub table Refusal | message: Str {
   point_usage     | "type point CHORE."
   rejoin_usage    | "type rejoin HOUSE NAME KEY, as you were told when you joined."
   no_such_seat    | "no seat is being kept for that house, name and key."
+  skip_usage      | "type skip NAME, for someone that the game is waiting for."
+  too_soon        | "a housemate who is still connected gets two minutes to move."
 }

@@ -44,20 +44,28 @@ pub fn State.connect(edit self) -> Int {
 }
 
 pub fn State.disconnect(edit self, edit tx: Tx, client: Int) {
-  if @clients.at_to_edit(client).house.take() is some(house_name) {
-    @houses.at_to_edit(house_name).disconnect(client)
-    @deliver(edit tx, house_name)
-    if @houses.at(house_name).is_deserted() { @houses.remove(house_name) }
-  }
-
+  @leave_house(edit tx, client, house => house.disconnect(client))
   @clients.remove(client)
+}
+
+pub fn State.quit(edit self, edit tx: Tx, client: Int) {
+  @leave_house(edit tx, client, house => house.quit(client, Clock.monotonic()))
+  @dismiss(edit tx, client, "Goodbye.")
+}
+
+fn State.leave_house(edit self, edit tx: Tx, client: Int, leave: fn(edit House)) {
+  house_name = @clients.at_to_edit(client).house.take() else return
+  leave(edit @houses.at_to_edit(house_name))
+  @deliver(edit tx, house_name)
+  if @houses.at(house_name).is_deserted() { @houses.remove(house_name) }
 }
 
 pub fn State.is_in_a_house(self, client: Int) -> Bool { @clients.at(client).house is not none }
 
 pub fn State.join(edit self, edit tx: Tx, client: Int, house_name: Str, name: Str) fails Refusal {
   if @is_in_a_house(client) { fail Refusal.in_a_house }
-  edit house = @houses.get_or_insert(house_name, House(house_name, Random.below(1 << 62)))
+  empty_house = House(house_name, Random.below(1 << 62), Clock.monotonic())
+  edit house = @houses.get_or_insert(house_name, empty_house)
   house.join(client, name, codec.hex(Random.bytes(16)))
   @clients.at_to_edit(client).house = house_name
   @deliver(edit tx, house_name)
@@ -78,7 +86,7 @@ pub fn State.rejoin(edit self, edit tx: Tx, client: Int, house_name: Str, name: 
 
 pub fn State.act(edit self, edit tx: Tx, client: Int, action: Action) fails Refusal {
   house_name = copy @clients.at(client).house else fail Refusal.not_in_a_house
-  @houses.at_to_edit(house_name).act(client, action)
+  @houses.at_to_edit(house_name).act(client, action, Clock.monotonic())
   @deliver(edit tx, house_name)
 }
 

@@ -69,7 +69,7 @@ fn run_command(edit state: State, edit tx: Tx, client: Int, command: Command) fa
   match command {
     :nothing => {}
     :help => state.tell(edit tx, client, commands.help_text)
-    :quit => state.dismiss(edit tx, client, "Goodbye.")
+    :quit => state.quit(edit tx, client)
     :join(house, name) => state.join(edit tx, client, house, name)
     :rejoin(house, name, key) => state.rejoin(edit tx, client, house, name, key)
     :act(action) => state.act(edit tx, client, action)

@@ -1,0 +1,25 @@
+// The moves that the server makes for a housemate who has quit or been skipped.
+import random
+import ./chores { Chore, Ranking }
+import ./game { first_free_writing, Game, Move }
+import ./teller { flap_count, Pick }
+
+// It uses nothing that the housemate couldn't have seen.
+pub fn choose_move(game: Game, seat: Int, edit rng: random.Rng) -> Move {
+  require game.is_waiting_for(seat)
+
+  match game.phase {
+    :ranking(_) => {
+      var order = copy Chore.all[..]
+      rng.shuffle(edit order)
+      :rank(Ranking.of(order) else panic("a shuffle keeps every chore"))
+    }
+    :writing(teller) => :write(first_free_writing(teller))
+    :picking(_, _) => :pick(Pick { word: "absent", number: rng.between(1, flap_count) })
+    :pointing(market, _) => {
+      best = market.dealt.min_by(chore => market.rankings[seat].misery(chore))
+      :point(best else panic("everyone has been dealt a chore"))
+    }
+    :over => panic("a finished game waits for nobody")
+  }
+}

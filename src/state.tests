@@ -1,0 +1,64 @@
+import ./commands
+
+type Person = Int where 0 <= it < 5
+type Deed = join | rejoin | quit | drop | start | look | skip(Person) | sleep | guess(Int)
+
+const guesses = [
+  "rank b c d i l s t v",
+  "write b 1",
+  "write t 8",
+  "pick red 3",
+  "point b",
+  "point c",
+]
+
+fn State.attempt(edit self, client: Int, name: Str, key: Str, deed: Deed) fails Refusal {
+  var tx = Tx.for_test()
+  match deed {
+    :join => @join(edit tx, client, "flat", name)
+    :rejoin => @rejoin(edit tx, client, "flat", name, key)
+    :quit => @quit(edit tx, client)
+    :drop => @dismiss(edit tx, client, "")
+    :start => @act(edit tx, client, :start)
+    :look => @act(edit tx, client, :look)
+    :skip(other) => @act(edit tx, client, :skip("p{other}"))
+    :sleep => _ = tasks.sleep(2m)
+    :guess(n) => {
+      :act(action) = commands.parse(guesses[n.floor_mod(guesses.size)]) else panic("it's a move")
+      @act(edit tx, client, action)
+    }
+  }
+}
+
+// Three people have started a week. Then five do as they like, and nothing may panic.
+test "whoever comes and goes, nothing is left behind" (steps: List<(Person, Deed)>) {
+  var state = State {}, tx = Tx.for_test(), keys = List.filled(5, Text(""))
+  var clients = List.filled_by(5, _ => state.connect())
+  opening: List<(Person, Deed)> = [(0, :join), (1, :join), (2, :join), (0, :start)]
+  for (person, deed) in opening + steps {
+    var draft = copy state
+    draft.attempt(clients[person], "p{person}", keys[person], deed) catch _ { continue }
+    state = draft
+
+    for owner, edit client in clients {
+      outbox = state.take_outbox(client)
+      if outbox.text.cut_text("rejoin flat p{owner} ").1 is some(rest) { keys[owner] = rest[..32] }
+      if outbox.is_last {
+        state.disconnect(edit tx, client)
+        client = state.connect()
+      }
+    }
+  }
+
+  for client in clients { state.disconnect(edit tx, client) }
+  expect state.houses.is_empty() and state.clients.is_empty()
+}
+
+test "a client that stops reading is cut off, and its outbox stops growing" {
+  var state = State {}, tx = Tx.for_test()
+  client = state.connect()
+  for _ in 0..100 { state.tell(edit tx, client, "x".repeat(1000)) }
+  outbox = state.take_outbox(client)
+  expect outbox.is_last and outbox.text.ends_with("x\nYou fell too far behind.\n")
+  expect outbox.text.size < max_outbox_size + 100
+}

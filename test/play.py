@@ -1,39 +1,123 @@
 #!/usr/bin/env python3
-"""Fills many houses on the built server, over real sockets.
+"""Plays whole weeks in many houses at once on the built server, over real sockets.
 
+Each player checks the game's rules against nothing but the lines that it's sent.
 The test runner gives the program's path in PROGRAM, and a free port in PORT.
 """
 import asyncio
 import os
+import random
+import re
 import subprocess
 
 PORT = int(os.environ["PORT"])
 HOUSES = 50
+MAX_LINE = 1024
+CHORES = "bins cooking dishes ironing laundry shopping toilet vacuuming".split()
 
 
-async def housemate(house, name, size):
-    reader, writer = await asyncio.open_connection("127.0.0.1", PORT)
-    writer.write(f"join {house} {name}\n".encode())
-    while line := (await reader.readline()).decode():
-        if "Housemates:" in line and line.count(",") == size - 1:
-            return writer
-    raise AssertionError(f"{name} in {house} was disconnected")
+class Player:
+    def __init__(self, house, name, size, word_length):
+        self.house, self.name, self.size, self.word_length = house, name, size, word_length
+        self.rng = random.Random(house + name)
+        self.ranking = self.rng.sample(CHORES, 8)
+        self.misery = self.days = 0
+        self.totals = {}
+
+    async def play(self):
+        reader, writer = await asyncio.open_connection("127.0.0.1", PORT)
+        writer.write(f"join {self.house} {self.name}\n".encode())
+        while line := (await reader.readline()).decode():
+            assert not line.startswith("Sorry"), line
+            if winners := re.fullmatch(r"(.*) (wins|share the win)!\n", line):
+                self.check_week(winners[1].split(" and "))
+                return writer.close()
+            self.observe(line.strip())
+            if reply := self.answer(line):
+                writer.write(f"{reply}\n".encode())
+        raise AssertionError(f"{self.name} in {self.house} was disconnected")
+
+    def answer(self, line):
+        if f"{self.name} moves into" in line and line.count(",") == self.size - 1:
+            return "start"
+        if line.startswith("> Rank"):
+            return "rank " + " ".join(self.ranking)
+        if line.startswith("> Your turn"):
+            flap = self.rng.choice(re.findall(r"\d", line))
+            return f"write {self.favorite(self.unwritten)} {flap}"
+        if line.startswith("> In secret: pick"):
+            return f"pick {'a' * self.word_length} {self.rng.randint(1, 8)}"
+        if line.startswith("> In secret: point"):
+            return f"point {self.favorite(self.dealt.values())}"
+
+    def favorite(self, chores):
+        return min(chores, key=self.ranking.index)
+
+    def observe(self, line):
+        if line.startswith("==="):
+            self.dealt, self.wants, self.written = {}, {}, {}
+            self.fold = [(self.days + i) % 8 + 1 for i in range(8)]
+        elif line.startswith("Left to write"):
+            self.unwritten = re.findall(r"(\w+) \d", line)
+        elif m := re.fullmatch(r"You write (\w+) under flap (\d)\.", line):
+            self.written[int(m[2])] = m[1]
+        elif m := re.fullmatch(r"\w+ counts round (.*): (\S+) and (\d) more opens flap (\d)\.", line):
+            assert m[1].split() == [str(flap) for flap in self.fold], line
+            for _ in range(len(m[2].split("-")) + int(m[3])):
+                self.fold.append(self.fold.pop(0))
+            self.opened = self.fold.pop()
+            assert self.opened == int(m[4]), line
+        elif m := re.fullmatch(r'".*" (\w+) gets (\w+)\.', line):
+            assert self.written.get(self.opened, m[2]) == m[2], line
+            self.dealt[m[1]] = m[2]
+        elif m := re.fullmatch(r"(\w+) (?:keeps|points at (\w+)'s) \w+", line):
+            self.wants[m[1]] = m[2] or m[1]
+        elif line.startswith("Today"):
+            self.check_day(dict(re.findall(r"(\w+) does (\w+)", line)))
+        elif m := re.fullmatch(r"(\d+) #+ (\w+)", line):
+            self.totals[m[2]] = int(m[1])
+
+    def check_day(self, held):
+        assert len(set(held.values())) == self.size
+        assert sorted(held.values()) == sorted(self.dealt.values())
+        mine = held[self.name]
+        assert self.ranking.index(mine) <= self.ranking.index(self.dealt[self.name])
+
+        in_circles = set(self.wants)
+        for _ in self.wants:
+            in_circles = {self.wants[name] for name in in_circles}
+        for name, wanted in self.wants.items():
+            assert held[name] == self.dealt[wanted if name in in_circles else name]
+
+        self.misery += self.ranking.index(mine) + 1
+        self.days += 1
+
+    def check_week(self, winners):
+        assert self.days == 7 and len(self.totals) == self.size
+        assert self.totals[self.name] == self.misery
+        lowest = min(self.totals.values())
+        assert set(winners) == {name for name, total in self.totals.items() if total == lowest}
 
 
-async def fill_house(house, size):
-    await asyncio.gather(*(housemate(house, f"p{i}", size) for i in range(size)))
+async def play_houses():
+    players = [
+        Player(f"h{house}", f"p{i}", size, 3 + i)
+        for house in range(HOUSES)
+        for size in [3 + house % 6]
+        for i in range(size)
+    ]
 
-
-async def fill_houses():
-    houses = asyncio.gather(*(fill_house(f"h{i}", 3 + i % 6) for i in range(HOUSES)))
-    await asyncio.wait_for(houses, 50)
+    # The fullest house, with the longest names and words.
+    longest_word = MAX_LINE - len("pick  8")
+    players += [Player("h" * 20, letter * 20, 8, longest_word) for letter in "abcdefgh"]
+    await asyncio.wait_for(asyncio.gather(*(player.play() for player in players)), 50)
 
 
 command = [os.environ["PROGRAM"], "--listen", f"127.0.0.1:{PORT}"]
 with subprocess.Popen(command, stdout=subprocess.PIPE) as server:
     try:
         assert server.stdout.readline().startswith(b"listening"), "the server didn't start"
-        asyncio.run(fill_houses())
+        asyncio.run(play_houses())
         server.terminate()
         assert server.wait(10) == 0, "the server didn't stop cleanly"
     finally:

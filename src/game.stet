@@ -37,6 +37,8 @@ pub type Game {
   pub readonly days: List<List<Chore>> = [],
 }
   claim every day in @days { day.size == @size and day.all_distinct(chore => chore) }
+  // Swaps are judged by the same rankings that misery is scored by.
+  claim if @phase is :pointing(market, _) { market.rankings == @rankings }
 
 pub fn Game.new(size: HouseSize) -> Game { Game { size, phase: :ranking(List.filled(size, none)) } }
 

@@ -226,6 +226,32 @@ test "a housemate's typo is forgiven, but a stranger's closes the connection" wi
   })
 }
 
+test "a line that's too long costs a housemate that line, and a stranger the connection"
+    with scenarios {
+  with_server(() => {
+    move_in("flat", ["ann"])
+    longest = "x".repeat(1020)
+    expect send("ann", "say {longest}\n") == "<ann> {longest}\n"
+    expect send("ann", "say {longest}x\nsay hi\n") == "Sorry, that line is too long.\n<ann> hi\n"
+
+    reply = write_bytes("stranger", "say {longest}x\njoin flat bob\n", 1s)
+    expect reply.bytes().ends_with("That line was too long.\n") and reply.is_closed()
+  })
+}
+
+test "a housemate who stops reading doesn't hold up the others" with scenarios {
+  with_server(() => {
+    move_in("flat", ["ann", "bob"])
+    message = "x".repeat(1000)
+    for _ in 0..30 {
+      expect send("ann", "say {message}\n".repeat(10)) == "<ann> {message}\n".repeat(10)
+    }
+
+    wait(2m)
+    expect receive("ann") == "bob moves out.\n"
+  })
+}
+
 test "a silent stranger is dropped, but a silent housemate isn't" with scenarios {
   with_server(() => {
     move_in("flat", ["ann"])

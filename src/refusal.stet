@@ -1,6 +1,7 @@
 // Why a line was refused. The player gets "Sorry, " and the message, and nothing changes.
 pub table Refusal | message: Str {
   unknown_command | "that isn't a command. Type help to see them."
+  too_long        | "that line is too long."
   unprintable     | "a line has to be plain UTF-8 text."
   join_usage      | "type join HOUSE NAME, each a word of up to 20 letters or digits."
   in_a_house      | "you're already in a house."

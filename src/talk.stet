@@ -43,26 +43,41 @@ pub fn handle_connection(edit connection: listener.Connection) {
     if is_housemate { connection.idle_timeout = forever }
 
     connection.mark_idle()
-    line = connection.read_line_or(
-      max_line_size,
-      output_for(session.client),
-      () => shared_state.read(Shared, state => state.has_output(session.client)),
-    ) else continue
+    line = next_line(edit connection, session.client) catch :too_long {
+      if not is_housemate { fail listener.EndReason.too_long }
+      connection.skip_line()
+      refuse(session.client, :too_long, is_housemate)
+      continue
+    }
 
-    shared_state.change(Shared, (state, tx) => {
-      run_command(edit state, edit tx, session.client, commands.parse(line))
-    }) catch refusal {
-      // A housemate may mistype, but a stranger may be speaking some other protocol, or guessing
-      // keys.
-      is_last = not is_housemate and refusal is :unknown_command | :unprintable | :no_such_seat
+    if line is some(typed) {
       shared_state.change(Shared, (state, tx) => {
-        state.tell(edit tx, session.client, "Sorry, {refusal.message}")
-        if is_last {
-          state.dismiss(edit tx, session.client, "Connect again, and begin with join or rejoin.")
-        }
-      })
+        run_command(edit state, edit tx, session.client, commands.parse(typed))
+      }) catch refusal {
+        refuse(session.client, refusal, is_housemate)
+      }
     }
   }
+}
+
+// Returns none if there's something to send first.
+fn next_line(edit connection: listener.Connection, client: Int) -> List<u8>? {
+  connection.read_line_or(
+    max_line_size,
+    output_for(client),
+    () => shared_state.read(Shared, state => state.has_output(client)),
+  )
+}
+
+// A housemate may mistype, but a stranger may be speaking some other protocol, or guessing keys.
+fn refuse(client: Int, refusal: Refusal, is_housemate: Bool) {
+  is_last = not is_housemate and refusal is :unknown_command | :unprintable | :no_such_seat
+  shared_state.change(Shared, (state, tx) => {
+    state.tell(edit tx, client, "Sorry, {refusal.message}")
+    if is_last {
+      state.dismiss(edit tx, client, "Connect again, and begin with join or rejoin.")
+    }
+  })
 }
 
 fn run_command(edit state: State, edit tx: Tx, client: Int, command: Command) fails Refusal {

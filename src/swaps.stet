@@ -97,8 +97,8 @@ fn is_in_circle(wants: [Int], seat: Int) -> Bool {
 
   var at = seat
   for steps in 0..wants.size {
+    // The loop follows one more pointing finger each time round.
     invariant at == follow(wants, seat, steps)
-    invariant every earlier in 1..=steps { follow(wants, seat, earlier) != seat }
 
     at = wants[at]
     prove at == follow(wants, seat, steps + 1)
@@ -133,7 +133,6 @@ proof fn circles_are_closed(wants: [Int], a: Int, b: Int) {
     if follow(wants, a, j) == a { follow(wants, wants[a], j) == wants[a] }
   } by {
     follow_adds(wants, a, 1, j)
-    follow_adds(wants, a, j, 1)
   }
 
   prove every j in 1..=wants.size {

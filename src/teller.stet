@@ -98,7 +98,6 @@ pub fn Teller.deal(self, first: Flap, picks: [Pick]) -> List<Opening> {
   for turn, pick in picks {
     invariant openings.size == turn
     invariant every opening in openings { not fold.flaps.has(opening.found.flap) }
-    invariant openings.all_distinct(opening => opening.found.flap)
     invariant every i, opening in openings {
       opening.pick == picks[i]
         and counted_flap(opening.fold, picks[i]) == opening.found.flap

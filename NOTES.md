@@ -17,3 +17,19 @@ SPEC.md is a short brief, so these are decided for now, and the owner may want o
 5. The lowest total misery after seven days wins.
 6. Nobody else is shown my ranking or what I wrote under a closed flap, nor my pick or pointing before everyone's is in.
 7. Nobody else can take my seat, and one housemate who wanders off can't hold up the rest for good.
+
+## Other rules
+- Seats are drawn by lot each week. The first writer moves one seat on each day, and counting goes in the opposite order to the first round of writing.
+- Monday's count begins at flap 1, Tuesday's at flap 2, and so on.
+- A writer sees which chores are left, and may deduce what they can from that. The eighth chore is written for its writer, who has no choice left.
+- A ranking, a pick or a pointing can be changed until the last one is in. A ranking then lasts all week.
+- Pointing at a chore that you ranked worse than your own, or that nobody was dealt, is refused. Everyone has to point, even with nothing to gain, since being passed over would give their ranking away.
+- Those who tie for the lowest total share the win. The house can then take in new people and start again.
+- A word is any run of letters, and a number is from 1 to 8. Any beginning of a chore's name stands for it.
+- House and player names have up to 20 letters or digits, and are shown in lower case.
+- Nobody can join in the middle of a week. Rejoining ends the seat's old connection, if it's still open.
+- The game never moves for you by itself. Once it's waiting for you, the others may skip you: at once if you're disconnected, or else after two minutes. Quitting brings in a stand-in at once.
+- A stand-in ranks at random if you hadn't ranked, writes the first free chore under the first free flap, picks a random number, and points at your best chore. It stops when you rejoin or do anything in the house, such as `look`.
+- Between weeks, losing your connection moves you out. A house and its week are forgotten once nobody is connected to it.
+- A line may have 1,024 bytes of UTF-8, with no control characters but tabs. A housemate's bad line is just refused. Before joining, a line that isn't a command, a wrong key or five minutes of silence ends the connection.
+- A client that falls 64 KB behind, or stops reading for a minute, is disconnected.

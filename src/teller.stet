@@ -13,9 +13,15 @@ pub data Pick { word: Text, number: Flap }
 pub type Fold { pub readonly flaps: List<Flap> }
   claim @flaps.all_distinct(flap => flap)
 
-// A fresh fold, whose count begins at `first`.
+// A fresh fold has all eight flaps, in order from `first`, with flap 1 following flap 8.
+pub spec fn is_fresh(fold: Fold, first: Int) -> Bool {
+  fold.flaps.size == 8 and every i, flap in fold.flaps {
+    flap == if first + i <= 8 { first + i } else { first + i - 8 }
+  }
+}
+
 pub fn Fold.new(first: Flap) -> Fold {
-  claim result.flaps.size == flap_count and result.flaps[0] == first
+  claim is_fresh(result, first)
 
   Fold { flaps: List.filled_by(flap_count, i => Flap((first - 1 + i) % flap_count + 1)) }
 }
@@ -37,10 +43,17 @@ pub spec fn counted_flap(fold: Fold, pick: Pick) -> Flap? {
   fold.flaps.get(finger_after(pick.word.char_count() + pick.number, fold.flaps.size))
 }
 
+// What's left of a fold once `opened` is torn off: the flaps after it, and then those before it.
+pub spec fn left_after(fold: Fold, opened: Flap) -> [Flap] {
+  at = fold.flaps.find(opened) else return fold.flaps
+  fold.flaps[at + 1..] + fold.flaps[..at]
+}
+
 // Opens a flap and tears it off. The next count begins at the flap after it.
 pub fn Fold.open(edit self, pick: Pick) -> Flap {
   require not @flaps.is_empty()
   claim counted_flap(old self, pick) == result
+  claim @flaps == left_after(old self, result)
   claim @flaps.size == (old @flaps).size - 1
   claim every flap in @flaps { flap != result and (old @flaps).has(flap) }
 
@@ -79,6 +92,22 @@ pub fn Teller.write(edit self, writing: Writing) fails Refusal {
 // One housemate's count: the fold that it started from, and what it opened.
 pub data Opening { fold: Fold, pick: Pick, found: Writing }
 
+// True if these counts were made one after another on this teller, beginning at flap `first`.
+pub spec fn is_counted_out(teller: Teller, first: Int, openings: [Opening]) -> Bool {
+  every i, opening in openings {
+    starts_right = if i == 0 {
+      is_fresh(opening.fold, first)
+    } else {
+      opening.fold.flaps == left_after(openings[i - 1].fold, openings[i - 1].found.flap)
+    }
+
+    // The pick and the fold alone decide the flap, and the chore is the one written under it.
+    starts_right
+      and counted_flap(opening.fold, opening.pick) == opening.found.flap
+      and teller.writings.has(opening.found)
+  }
+}
+
 // Counts out the picks in turn, each from the fold that the one before it left.
 pub fn Teller.deal(self, first: Flap, picks: [Pick]) -> List<Opening> {
   require @writings.size == flap_count, picks.size <= flap_count
@@ -87,21 +116,19 @@ pub fn Teller.deal(self, first: Flap, picks: [Pick]) -> List<Opening> {
   claim result.size == picks.size
   claim result.all_distinct(opening => opening.found.chore)
 
-  // The pick and the fold alone decide the flap, and the chore is the one written under it.
-  claim every i, opening in result {
-    opening.pick == picks[i]
-      and counted_flap(opening.fold, picks[i]) == opening.found.flap
-      and @writings.has(opening.found)
-  }
+  claim every i, opening in result { opening.pick == picks[i] }
+  claim is_counted_out(self, first, result)
 
   var fold = Fold(first), openings = List<Opening>()
   for turn, pick in picks {
     invariant openings.size == turn
     invariant every opening in openings { not fold.flaps.has(opening.found.flap) }
-    invariant every i, opening in openings {
-      opening.pick == picks[i]
-        and counted_flap(opening.fold, picks[i]) == opening.found.flap
-        and @writings.has(opening.found)
+    invariant every i, opening in openings { opening.pick == picks[i] }
+    invariant is_counted_out(self, first, openings)
+    invariant if turn == 0 {
+      is_fresh(fold, first)
+    } else {
+      fold.flaps == left_after(openings[turn - 1].fold, openings[turn - 1].found.flap)
     }
 
     starting_fold = copy fold

@@ -14,6 +14,14 @@ test "a count goes round the closed flaps, and the next begins where it ended" {
   expect fold.flaps == [6, 7, 8, 1, 2, 4]
 }
 
+test "each count of a deal starts from the fold that the last one left" {
+  picks = [("red", 2), ("yellow", 3), ("a", 5)].map(((word, number)) => Pick { word, number })
+  openings = filled_in_order().deal(7, picks)
+  expect openings.map(opening => opening.fold.flaps)
+    == [[7, 8, 1, 2, 3, 4, 5, 6], [4, 5, 6, 7, 8, 1, 2], [6, 7, 8, 1, 2, 4]]
+  expect openings.map(opening => opening.found.chore) == [:dishes, :laundry, :ironing]
+}
+
 test "an accented letter is one step" {
   var fold = Fold(1)
   expect fold.open(Pick { word: "café", number: 1 }) == 5

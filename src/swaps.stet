@@ -20,6 +20,7 @@ pub fn Market.new(rankings: [Ranking], dealt: [Chore]) -> Market {
   require rankings.size == dealt.size
   proved require dealt.all_distinct(chore => chore)
   claim result.rankings == rankings and result.dealt == dealt
+  claim every seat, wanted in result.wants { wanted == seat }
 
   Market { rankings, dealt, wants: List.filled_by(dealt.size, seat => seat) }
 }
@@ -70,21 +71,106 @@ pub fn Market.settle(self) -> List<Chore> {
 
 // Lists each circle of two or more once, from its lowest seat. Each seat points at the next.
 pub fn Market.circles(self) -> List<List<Int>> {
+  claim terminates
+  claim every circle in result { is_circle(@wants, circle) }
+  claim are_apart(result)
+
+  // You're shown in a circle exactly if your chore changes.
+  claim every seat, chore in @settle() {
+    (chore != @dealt[seat]) == any circle in result { circle.has(seat) }
+  }
+
   var circles = List<List<Int>>()
   for seat, wanted in @wants {
+    invariant every circle in circles { is_circle(@wants, circle) }
+    invariant are_apart(circles)
+    invariant every earlier in 0..seat {
+      if swaps(@wants, earlier) {
+        any circle in circles { circle.has(earlier) }
+      }
+    }
+
     if wanted == seat or not is_in_circle(@wants, seat) { continue }
     if circles.any(circle => circle.has(seat)) { continue }
 
-    var circle: List<Int> = [seat], at = wanted
-    while at != seat {
-      circle.push(at)
-      at = @wants[at]
+    circle = @circle_from(seat)
+    prove every other in circles {
+      every member in circle { not other.has(member) }
+    } by {
+      circles_meet_at_start(@wants, circle, other, circle.find(member) else 0)
     }
 
     circles.push(circle)
   }
 
   circles
+}
+
+fn Market.circle_from(self, seat: Int) -> List<Int> {
+  proved require swaps(@wants, seat)
+  claim terminates
+  claim is_circle(@wants, result) and result[0] == seat
+
+  var circle: List<Int> = [seat], at = @wants[seat]
+  proof circles_are_closed(@wants, seat, seat)
+  while at != seat {
+    invariant circle.size >= 1 and circle[0] == seat and is_path(@wants, circle)
+    invariant at == @wants[circle[circle.size - 1]]
+      and 0 <= at < @wants.size
+      and leads_back(@wants, at)
+    invariant at == seat or not circle.has(at)
+    invariant circle.size <= @wants.size
+    invariant at != seat or circle.size >= 2
+    decreases @wants.size - circle.size
+
+    proof circles_are_closed(@wants, at, at)
+    prove every member in circle { @wants[member] != @wants[at] } by {
+      circles_are_closed(@wants, member, at)
+    }
+
+    circle.push(at)
+    proof pigeonhole_in_range(circle, member => member, 0, @wants.size)
+    at = @wants[at]
+  }
+
+  circle
+}
+
+// True if this seat is in a circle of two or more.
+spec fn swaps(wants: [Int], seat: Int) -> Bool {
+  0 <= seat < wants.size and wants[seat] != seat and leads_back(wants, seat)
+}
+
+// Different seats that swap, each pointing at the next.
+spec fn is_path(wants: [Int], seats: [Int]) -> Bool {
+  seats.all_distinct(seat => seat)
+    and (every seat in seats { swaps(wants, seat) })
+    and every i in 1..seats.size { wants[seats[i - 1]] == seats[i] }
+}
+
+spec fn is_circle(wants: [Int], seats: [Int]) -> Bool {
+  seats.size >= 2 and is_path(wants, seats) and wants[seats[seats.size - 1]] == seats[0]
+}
+
+spec fn are_apart(circles: [List<Int>]) -> Bool {
+  every i, circle in circles {
+    every j in 0..i {
+      every seat in circle { not circles[j].has(seat) }
+    }
+  }
+}
+
+// A circle that has one of another's seats has all those after it, and so comes round to the first.
+proof fn circles_meet_at_start(wants: [Int], a: [Int], b: [Int], at: Int) {
+  require is_circle(wants, a), is_circle(wants, b), 0 <= at < a.size
+  decreases a.size - at
+  claim if b.has(a[at]) { b.has(a[0]) }
+
+  if b.find(a[at]) is some(i) {
+    prove wants[a[at]] == b[if i + 1 < b.size { i + 1 } else { 0 }]
+  }
+
+  if at + 1 < a.size { circles_meet_at_start(wants, a, b, at + 1) }
 }
 
 // The seat whose chore this one ends up with.

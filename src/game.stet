@@ -1,9 +1,11 @@
 // One week's game: whose move it is, what each move does, and who wins. Housemates are named by
 // their seats. Nothing here is random, so the same moves always make the same week.
+part rulebook
+
 import ./chores { Chore, Ranking }
 import ./refusal { Refusal }
 import ./swaps { Market }
-import ./teller { flap_count, Opening, Pick, Teller, Writing }
+import ./teller { flap_count, is_counted_out, Opening, Pick, Teller, Writing }
 
 pub const min_housemates = 3
 pub const max_housemates = 8
@@ -39,8 +41,23 @@ pub type Game {
   claim every day in @days { day.size == @size and day.all_distinct(chore => chore) }
   // Swaps are judged by the same rankings that misery is scored by.
   claim if @phase is :pointing(market, _) { market.rankings == @rankings }
+  claim @days.size <= 7 and (@phase is :over) == (@days.size == 7)
+  claim if @phase is :ranking(_) { @days.is_empty() } else { @rankings.size == @size }
+  // A phase has a place for every seat, and is left as soon as it's complete.
+  claim match @phase {
+    :ranking(rankings) => rankings.size == @size and rankings.has(none)
+    :writing(teller) => teller.writings.size < 7
+    :picking(teller, picks) => teller.writings.size == 8 and picks.size == @size and picks.has(none)
+    :pointing(_, has_pointed) => has_pointed.size == @size and has_pointed.has(false)
+    :over => true
+  }
 
-pub fn Game.new(size: HouseSize) -> Game { Game { size, phase: :ranking(List.filled(size, none)) } }
+pub fn Game.new(size: HouseSize) -> Game {
+  claim result.size == size
+  claim result.phase is :ranking(rankings) and every ranking in rankings { ranking is none }
+
+  Game { size, phase: :ranking(List.filled(size, none)) }
+}
 
 // The first writer is one seat further on each day.
 pub fn Game.writer(self, turn: Int) -> Int { (@days.size + turn) % @size }
@@ -50,6 +67,10 @@ pub fn Game.writer(self, turn: Int) -> Int { (@days.size + turn) % @size }
 fn Game.counting_order(self, at: Int) -> Int { (@days.size + @size - 1 - at) % @size }
 
 pub fn Game.counting_seats(self) -> List<Int> {
+  claim result.size == @size
+  claim every turn, seat in result { seat == counted_at(self, turn) }
+  claim every turn, seat in result { 0 <= seat < @size and result[seat] == turn } by { cases @size }
+
   List.filled_by(@size, turn => @counting_order(turn))
 }
 
@@ -69,56 +90,93 @@ pub fn Game.is_waiting_for(self, seat: Int) -> Bool {
 // Makes a move, and returns all that came of it.
 pub fn Game.play(edit self, seat: Int, move: Move) -> List<Event> fails Refusal {
   require 0 <= seat < @size
-
-  is_awaited = @is_waiting_for(seat)
-  match move {
-    :rank(ranking) => {
-      :ranking(rankings) = edit @phase else fail Refusal.wrong_phase
-      rankings[seat] = ranking
-    }
-    :write(writing) => {
-      :writing(teller) = edit @phase else fail Refusal.wrong_phase
-      if not is_awaited { fail Refusal.not_your_turn }
-      teller.write(writing)
-    }
-    :pick(pick) => {
-      :picking(_, picks) = edit @phase else fail Refusal.wrong_phase
-      picks[seat] = pick
-    }
-    :point(chore) => {
-      :pointing(market, has_pointed) = edit @phase else fail Refusal.wrong_phase
-      market.point(seat, chore)
-      has_pointed[seat] = true
-    }
+  claim succeeds == is_allowed(old self, seat, move)
+  claim if fails { identical(self, old self) }
+  claim @size == old @size
+  claim if succeeds {
+    result.first() == :moved(seat, move) and is_outcome(old self, seat, move, self, result[1..])
   }
 
-  [Event.moved(seat, move)] + @advance()
+  events = match move {
+    :rank(ranking) => @rank(seat, ranking)
+    :write(writing) => @write(seat, writing)
+    :pick(pick) => @pick(seat, pick)
+    :point(chore) => @point(seat, chore)
+  }
+
+  [Event.moved(seat, move)] + events
 }
 
-// Goes on to the next phase if this one is complete.
-fn Game.advance(edit self) -> List<Event> {
-  match copy @phase {
-    :ranking(rankings) if not rankings.has(none) => {
-      @rankings = rankings.filter_map(ranking => ranking)
-      [@begin_day()]
-    }
-    :writing(teller) if teller.writings.size == flap_count - 1 => @write_last(teller)
-    :picking(teller, picks) if not picks.has(none) => @deal(teller, picks.filter_map(pick => pick))
-    :pointing(market, has_pointed) if not has_pointed.has(false) => @end_day(market)
-    else => []
+fn Game.rank(edit self, seat: Int, ranking: Ranking) -> List<Event> fails Refusal {
+  claim if succeeds { is_ranked(old self, seat, ranking, self, result) }
+
+  :ranking(earlier) = @phase else fail Refusal.wrong_phase
+  var rankings = copy earlier
+  rankings[seat] = ranking
+  if rankings.has(none) {
+    @phase = :ranking(rankings)
+    return []
   }
+
+  @rankings = all_in(rankings)
+  [@begin_day()]
+}
+
+fn Game.write(edit self, seat: Int, writing: Writing) -> List<Event> fails Refusal {
+  claim if succeeds { is_written(old self, writing, self, result) }
+
+  :writing(earlier) = @phase else fail Refusal.wrong_phase
+  if not @is_waiting_for(seat) { fail Refusal.not_your_turn }
+  var teller = copy earlier
+  teller.write(writing)
+  if teller.writings.size == flap_count - 1 { return @write_last(teller) }
+  @phase = :writing(teller)
+  []
+}
+
+fn Game.pick(edit self, seat: Int, pick: Pick) -> List<Event> fails Refusal {
+  claim if succeeds { is_picked(old self, seat, pick, self, result) }
+
+  :picking(teller, earlier) = copy @phase else fail Refusal.wrong_phase
+  var picks = copy earlier
+  picks[seat] = pick
+  if not picks.has(none) { return @deal(teller, all_in(picks)) }
+  @phase = :picking(teller, picks)
+  []
+}
+
+fn Game.point(edit self, seat: Int, chore: Chore) -> List<Event> fails Refusal {
+  claim if succeeds { is_pointed(old self, seat, chore, self, result) }
+
+  :pointing(earlier, had_pointed) = @phase else fail Refusal.wrong_phase
+  var market = copy earlier, has_pointed = copy had_pointed
+  market.point(seat, chore)
+  has_pointed[seat] = true
+  if not has_pointed.has(false) { return @end_day(market) }
+  @phase = :pointing(market, has_pointed)
+  []
+}
+
+fn all_in<T: Copy>(moves: [T?]) -> List<T> {
+  moves.map(move => move else panic("everyone has moved"))
 }
 
 fn Game.begin_day(edit self) -> Event {
+  proved require @rankings.size == @size, @days.size < 7
+
   @phase = :writing(Teller())
   :day_began(@days.size)
 }
 
 // One chore and one flap are left, so the last writer isn't asked.
 fn Game.write_last(edit self, take teller: Teller) -> List<Event> {
+  proved require @phase is :writing(_), teller.writings.size == 7
+
   writing = first_free_writing(teller)
-  teller.write(writing)
-  @phase = :picking(teller, List.filled(@size, none))
+  teller.write(writing) catch _ { panic("the last flap and chore are free") }
+  picks: List<Pick?> = List.filled(@size, none)
+  prove picks[0] is none
+  @phase = :picking(teller, picks)
   [:moved(@writer(flap_count - 1), :write(writing))]
 }
 
@@ -127,6 +185,10 @@ pub fn first_free_writing(teller: Teller) -> Writing {
 }
 
 fn Game.deal(edit self, teller: Teller, picks: [Pick]) -> List<Event> {
+  proved require @phase is :picking(_, _), picks.size == @size
+  claim @size == old @size and @rankings == old @rankings and @days == old @days
+  claim is_deal(self, teller, picks.map(pick => some(pick)), result)
+
   seats = @counting_seats()
   openings = teller.deal(@first_flap(), seats.map(seat => picks[seat]))
   dealt = seats.map(turn => openings[turn].found.chore)
@@ -136,6 +198,9 @@ fn Game.deal(edit self, teller: Teller, picks: [Pick]) -> List<Event> {
 
 fn Game.end_day(edit self, market: Market) -> List<Event> {
   require market.dealt.size == @size
+  proved require @phase is :pointing(_, _)
+  claim @size == old @size and @rankings == old @rankings
+  claim is_evening(old self, market, self, result)
 
   @days.push(market.settle())
   if @days.size < days_in_week { return [:day_ended(market), @begin_day()] }

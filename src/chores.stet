@@ -21,6 +21,7 @@ pub type Ranking { pub readonly order: List<Chore> }
 
 // Returns none unless `order` has each chore once.
 pub fn Ranking.of(order: [Chore]) -> Ranking? {
+  claim (result is not none) == (order.size == 8 and every chore: Chore { order.has(chore) })
   claim if result is some(ranking) { ranking.order == order }
 
   if order.size != chore_count or not Chore.all.all(chore => order.has(chore)) { return none }

@@ -209,11 +209,22 @@ fn Game.end_day(edit self, market: Market) -> List<Event> {
 }
 
 pub fn Game.total_misery(self, seat: Int) -> Int {
+  claim result == misery_so_far(self, seat)
+
   @days.sum(day => @rankings[seat].misery(day[seat]))
 }
 
 // Those who tie for the lowest total share the win.
 pub fn Game.winners(self) -> List<Int> {
+  claim every seat in 0..@size {
+    result.has(seat)
+      == every other in 0..@size { misery_so_far(self, seat) <= misery_so_far(self, other) }
+  }
+
+  // Somebody wins, and nobody is named twice or from outside the house.
+  claim not result.is_empty() and result.all_distinct(seat => seat)
+  claim every seat in result { 0 <= seat < @size }
+
   lowest_seats(List.filled_by(@size, seat => @total_misery(seat)))
 }
 

@@ -138,3 +138,13 @@ spec fn is_morning(after: Game, event: Event) -> Bool {
     and event is :day_began(day)
     and day == after.days.size
 }
+
+// Adds up the place in a seat's own ranking of each chore that it has done, counting from 1.
+spec fn misery_so_far(game: Game, seat: Int) -> Int {
+  ranking = game.rankings.get(seat) else return 0
+  game.days.sum(day => place_in(ranking.order, day.get(seat)))
+}
+
+spec fn place_in(order: [Chore], chore: Chore?) -> Int {
+  1 + (order.find_where(each => each == chore) else 0)
+}

@@ -78,6 +78,8 @@ pub fn Game.counting_seats(self) -> List<Int> {
 pub fn Game.first_flap(self) -> Int { @days.size + 1 }
 
 pub fn Game.is_waiting_for(self, seat: Int) -> Bool {
+  require 0 <= seat < @size
+
   match @phase {
     :ranking(rankings) => rankings[seat] is none
     :writing(teller) => seat == @writer(teller.writings.size)
@@ -87,9 +89,27 @@ pub fn Game.is_waiting_for(self, seat: Int) -> Bool {
   }
 }
 
+// A week can't be stuck with nobody to ask, or to skip.
+pub proof fn somebody_is_awaited(game: Game) {
+  require game.phase is not :over
+  claim any seat in 0..game.size { game.is_waiting_for(seat) }
+
+  spec awaited = match game.phase {
+    :ranking(rankings) => rankings.find(none) else 0
+    :writing(teller) => game.writer(teller.writings.size)
+    :picking(_, picks) => picks.find(none) else 0
+    :pointing(_, has_pointed) => has_pointed.find(false) else 0
+    :over => 0
+  }
+
+  prove game.is_waiting_for(awaited)
+}
+
 // Makes a move, and returns all that came of it.
 pub fn Game.play(edit self, seat: Int, move: Move) -> List<Event> fails Refusal {
   require 0 <= seat < @size
+  claim never panics
+  claim terminates
   claim succeeds == is_allowed(old self, seat, move)
   claim if fails { identical(self, old self) }
   claim @size == old @size
@@ -181,6 +201,8 @@ fn Game.write_last(edit self, take teller: Teller) -> List<Event> {
 }
 
 pub fn first_free_writing(teller: Teller) -> Writing {
+  require teller.writings.size < flap_count
+
   Writing { flap: teller.blank_flaps()[0], chore: teller.unwritten_chores()[0] }
 }
 

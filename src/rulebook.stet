@@ -7,7 +7,7 @@ spec fn writer_at(game: Game, turn: Int) -> Int { (game.days.size + turn) % game
 // Counting goes in the opposite order to the first round of writing.
 spec fn counted_at(game: Game, turn: Int) -> Int { writer_at(game, game.size - 1 - turn) }
 
-spec fn is_allowed(game: Game, seat: Int, move: Move) -> Bool {
+pub spec fn is_allowed(game: Game, seat: Int, move: Move) -> Bool {
   match move {
     :rank(_) => game.phase is :ranking(_)
     :write(writing) => game.phase is :writing(teller)

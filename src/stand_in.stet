@@ -1,12 +1,14 @@
 // The moves that the server makes for a housemate who has quit or been skipped.
 import random
 import ./chores { Chore, Ranking }
-import ./game { first_free_writing, Game, Move }
+import ./game { first_free_writing, Game, is_allowed, Move }
 import ./teller { flap_count, Pick }
 
 // It uses nothing that the housemate couldn't have seen.
 pub fn choose_move(game: Game, seat: Int, edit rng: random.Rng) -> Move {
-  require game.is_waiting_for(seat)
+  require 0 <= seat < game.size, game.is_waiting_for(seat)
+  claim never panics
+  claim is_allowed(game, seat, result)
 
   match game.phase {
     :ranking(_) => {

@@ -74,11 +74,34 @@ pub type Teller { pub readonly writings: List<Writing> = [] }
 pub fn Teller.new() -> Teller { Teller {} }
 
 pub fn Teller.blank_flaps(self) -> List<Flap> {
+  claim every flap: Flap {
+    result.has(flap) == every writing in @writings { writing.flap != flap }
+  }
+
+  claim if @writings.size < flap_count { not result.is_empty() }
+
+  proof one_is_left(Fold(1).flaps, @writings.map(writing => writing.flap))
   Fold(1).flaps.filter(flap => not @writings.any(writing => writing.flap == flap))
 }
 
 pub fn Teller.unwritten_chores(self) -> List<Chore> {
+  claim every chore: Chore {
+    result.has(chore) == every writing in @writings { writing.chore != chore }
+  }
+
+  claim if @writings.size < flap_count { not result.is_empty() }
+
+  proof one_is_left(Chore.all, @writings.map(writing => writing.chore))
   Chore.all.filter(chore => not @writings.any(writing => writing.chore == chore))
+}
+
+proof fn one_is_left<T: Exact>(all: [T], used: [T]) {
+  require all.all_distinct(item => item)
+  claim if used.size < all.size {
+    any item in all { not used.has(item) }
+  }
+
+  if every item in all { used.has(item) } { pigeonhole(all, item => item, used) }
 }
 
 pub fn Teller.write(edit self, writing: Writing) fails Refusal {
@@ -111,6 +134,7 @@ pub spec fn is_counted_out(teller: Teller, first: Int, openings: [Opening]) -> B
 // Counts out the picks in turn, each from the fold that the one before it left.
 pub fn Teller.deal(self, first: Flap, picks: [Pick]) -> List<Opening> {
   require @writings.size == flap_count, picks.size <= flap_count
+  claim never panics
 
   // Everyone is dealt a chore, and no chore is dealt twice.
   claim result.size == picks.size
@@ -119,9 +143,14 @@ pub fn Teller.deal(self, first: Flap, picks: [Pick]) -> List<Opening> {
   claim every i, opening in result { opening.pick == picks[i] }
   claim is_counted_out(self, first, result)
 
+  proof pigeonhole(@writings, writing => writing.flap, Fold(first).flaps)
   var fold = Fold(first), openings = List<Opening>()
   for turn, pick in picks {
-    invariant openings.size == turn
+    invariant openings.size == turn and fold.flaps.size == flap_count - turn
+    invariant every flap in fold.flaps {
+      any writing in @writings { writing.flap == flap }
+    }
+
     invariant every opening in openings { not fold.flaps.has(opening.found.flap) }
     invariant every i, opening in openings { opening.pick == picks[i] }
     invariant is_counted_out(self, first, openings)

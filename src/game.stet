@@ -192,18 +192,12 @@ fn Game.begin_day(edit self) -> Event {
 fn Game.write_last(edit self, take teller: Teller) -> List<Event> {
   proved require @phase is :writing(_), teller.writings.size == 7
 
-  writing = first_free_writing(teller)
+  writing = Writing { flap: teller.blank_flaps()[0], chore: teller.unwritten_chores()[0] }
   teller.write(writing) catch _ { panic("the last flap and chore are free") }
   picks: List<Pick?> = List.filled(@size, none)
   prove picks[0] is none
   @phase = :picking(teller, picks)
   [:moved(@writer(flap_count - 1), :write(writing))]
-}
-
-pub fn first_free_writing(teller: Teller) -> Writing {
-  require teller.writings.size < flap_count
-
-  Writing { flap: teller.blank_flaps()[0], chore: teller.unwritten_chores()[0] }
 }
 
 fn Game.deal(edit self, teller: Teller, picks: [Pick]) -> List<Event> {

@@ -1,8 +1,8 @@
 // The moves that the server makes for a housemate who has quit or been skipped.
 import random
 import ./chores { Chore, Ranking }
-import ./game { first_free_writing, Game, is_allowed, Move }
-import ./teller { flap_count, Pick }
+import ./game { Game, is_allowed, Move }
+import ./teller { flap_count, Pick, Writing }
 
 // It uses nothing that the housemate couldn't have seen.
 pub fn choose_move(game: Game, seat: Int, edit rng: random.Rng) -> Move {
@@ -16,7 +16,11 @@ pub fn choose_move(game: Game, seat: Int, edit rng: random.Rng) -> Move {
       rng.shuffle(edit order)
       :rank(Ranking.of(order) else panic("a shuffle keeps every chore"))
     }
-    :writing(teller) => :write(first_free_writing(teller))
+    :writing(teller) => {
+      // If the others could predict this chore, they'd learn from it what was written before.
+      chore = rng.choice(teller.unwritten_chores()) else panic("a chore is left")
+      :write(Writing { flap: teller.blank_flaps()[0], chore })
+    }
     :picking(_, _) => :pick(Pick { word: "absent", number: rng.between(1, flap_count) })
     :pointing(market, _) => {
       best = market.dealt.min_by(chore => market.rankings[seat].misery(chore))

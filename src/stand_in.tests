@@ -1,0 +1,36 @@
+// It's Monday, and seat 0 has written dishes under flap 1.
+fn after_first_writing() -> Game {
+  var game = Game(3)
+  ranking = Ranking.of(Chore.all) else panic("that's every chore")
+  for seat in 0..3 { _ = game.play(seat, :rank(ranking)) }
+  _ = game.play(0, :write(Writing { flap: 1, chore: :dishes }))
+  game
+}
+
+// If it went by a rule, everyone would know what it wrote. And if it took the first free chore, an
+// opened flap would show that the earlier chores had been written before it.
+test "a stand-in is about as likely to write any chore that's left" {
+  game = after_first_writing()
+  var rng = random.new(1), counts = Map<Chore, Int>()
+  for _ in 0..700 {
+    :write(writing) = choose_move(game, 1, edit rng) else panic("it's time to write")
+    expect writing.flap == 2
+    counts.increment(writing.chore)
+  }
+
+  expect counts.size == 7 and counts.all((chore, count) => chore != :dishes and 70 <= count <= 130)
+}
+
+test "a stand-in points at the housemate's best chore" {
+  var game = after_first_writing(), rng = random.new(1)
+  while game.phase is not :pointing(_, _) {
+    for seat in 0..3 {
+      if game.phase is :pointing(_, _) or not game.is_waiting_for(seat) { continue }
+      _ = game.play(seat, choose_move(game, seat, edit rng))
+    }
+  }
+
+  :pointing(market, _) = game.phase else panic("it's time to point")
+  best = Chore.all.first_where(chore => market.dealt.has(chore)) else panic("three were dealt")
+  expect choose_move(game, each(0..3), edit rng) == :point(best)
+}

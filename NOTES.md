@@ -7,6 +7,8 @@ SPEC.md is a short brief, so these are decided for now, and the owner may want o
 - **Is a week seven real days?** No. It's seven rounds in one sitting, so nothing is saved to disk, and stopping the server ends its games.
 - **What is misery?** The place of a chore in your own ranking, from 1 to 8. Since a day's misery would give that place away, totals are secret until the week ends.
 - **Which chores?** A fixed list of eight, one for each flap. With fewer than eight housemates, some flaps stay closed, and nobody does those chores that day.
+- **Should a writer see which chores are left?** Yes, though it gives away some of what the others wrote (rule 6). No chore may be written twice, so the refusals would tell them anyway.
+- **Should a stand-in point for me?** Yes, at my best chore, so that being away doesn't cost me a swap. That shows the house my favorite of those dealt, which I might have hidden by keeping my own.
 - **Do those who miss a circle point again?** No. Everyone points once a day.
 
 ## What must always hold
@@ -15,13 +17,16 @@ SPEC.md is a short brief, so these are decided for now, and the owner may want o
 3. The same word, number and starting fold always open the same flap.
 4. If our pointing makes a closed circle, we all get what we pointed at. Otherwise I keep what I was dealt.
 5. The lowest total misery after seven days wins.
-6. Nobody else is shown my ranking or what I wrote under a closed flap, nor my pick or pointing before everyone's is in.
+6. Nothing that the others are sent depends on my secrets, whether it's news, a prompt, a refusal or the reply to `look` or `rejoin`. They see each time that I move, and otherwise only this:
+   - **Of my ranking:** what I or my stand-in finally pointed at each day, and my total once the week is over. The rules let them deduce that I like that chore at least as much as the one that I was dealt, and that a stand-in's is my best of those dealt.
+   - **Of what I or my stand-in wrote:** the flap at once, and its chore when it's opened. Each writer, including the eighth, also learns which chores are left on their own turn. So the second writer can always tell what the first wrote, and others may work it out by elimination.
+   - **Of my pick or pointing:** my last one, once everyone's is in. One that I replaced is never shown.
 7. Nobody else can take my seat, and one housemate who wanders off can't hold up the rest for good.
 
 ## Other rules
 - Seats are drawn by lot each week. The first writer moves one seat on each day, and counting goes in the opposite order to the first round of writing.
 - Monday's count begins at flap 1, Tuesday's at flap 2, and so on.
-- A writer sees which chores are left, and may deduce what they can from that. The eighth chore is written for its writer, who has no choice left.
+- The eighth chore is written for its writer, who has no choice left.
 - A ranking, a pick or a pointing can be changed until the last one is in. A ranking then lasts all week.
 - Pointing at a chore that you ranked worse than your own, or that nobody was dealt, is refused. Everyone has to point, even with nothing to gain, since being passed over would give their ranking away.
 - Those who tie for the lowest total share the win. The house can then take in new people and start again.

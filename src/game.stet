@@ -89,6 +89,14 @@ pub fn Game.is_waiting_for(self, seat: Int) -> Bool {
   }
 }
 
+pub fn Game.awaited_seats(self) -> List<Int> {
+  seats_with(List.filled_by(@size, seat => @is_waiting_for(seat)))
+}
+
+fn seats_with(flags: [Bool]) -> List<Int> {
+  List.filled_by(flags.size, seat => seat).filter(seat => flags[seat])
+}
+
 // A week can't be stuck with nobody to ask, or to skip.
 pub proof fn somebody_is_awaited(game: Game) {
   require game.phase is not :over
@@ -230,6 +238,12 @@ pub fn Game.total_misery(self, seat: Int) -> Int {
   @days.sum(day => @rankings[seat].misery(day[seat]))
 }
 
+pub fn Game.totals(self) -> List<Int> {
+  claim result.size == @size and every seat, total in result { total == misery_so_far(self, seat) }
+
+  List.filled_by(@size, seat => @total_misery(seat))
+}
+
 // Those who tie for the lowest total share the win.
 pub fn Game.winners(self) -> List<Int> {
   claim every seat in 0..@size {
@@ -241,7 +255,7 @@ pub fn Game.winners(self) -> List<Int> {
   claim not result.is_empty() and result.all_distinct(seat => seat)
   claim every seat in result { 0 <= seat < @size }
 
-  lowest_seats(List.filled_by(@size, seat => @total_misery(seat)))
+  lowest_seats(@totals())
 }
 
 fn lowest_seats(totals: [Int]) -> List<Int> {

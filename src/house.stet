@@ -3,7 +3,7 @@ import random
 import sha256
 import ./commands { Action }
 import ./game { Game, HouseSize, max_housemates, min_housemates, Move }
-import ./narration { View }
+import ./narration { look_alike, View }
 import ./refusal { Refusal }
 import ./stand_in
 
@@ -167,7 +167,7 @@ fn House.prompt_awaited(edit self, now: MonotonicTime) {
 
 fn House.awaited_seats(self) -> List<Int> {
   game = @game else return []
-  List.filled_by(@members.size, seat => seat).filter(seat => game.is_waiting_for(seat))
+  game.awaited_seats()
 }
 
 fn House.lobby(self) -> Text {
@@ -187,6 +187,17 @@ fn House.outlook(self, seat: Int) -> Text {
   waiting = "Waiting for {awaited.map(each => @members[each].name).join(", ")}."
   prompt = if awaited.has(seat) { "\n{@view(seat).prompt()}" } else { "" }
   "{@view(seat).summary()}\n{waiting}{prompt}"
+}
+
+// What you're shown when you look or rejoin depends on nothing in the game that's secret from you.
+pub proof fn outlook_keeps_secrets(a: House, b: House, seat: Int) {
+  require a.members == b.members
+  require a.game is some(x) and b.game is some(y) and look_alike(x, y, seat)
+  claim if a.outlook(seat) returns first and b.outlook(seat) returns second { first == second }
+
+  if a.game is some(x) and b.game is some(y) { narration.same_are_awaited(x, y, seat) }
+  narration.summary_keeps_secrets(a.view(seat), b.view(seat))
+  if a.awaited_seats().has(seat) { narration.prompt_keeps_secrets(a.view(seat), b.view(seat)) }
 }
 
 fn House.view(self, seat: Int) -> View {

@@ -1,8 +1,11 @@
 // Puts a game into words for one housemate. All that a player learns of a game passes through
 // here, so this is where secrets are kept. A line that asks for a move begins with "> ".
+part secrecy
+
 import unicode
 import ./chores { Chore, Ranking }
-import ./game { Event, Game, Move }
+import ./game { Event, Game, misery_so_far, Move, writer_at }
+import ./refusal { Refusal }
 import ./swaps { Market }
 import ./teller { Flap, Opening, Teller }
 
@@ -13,13 +16,16 @@ pub data View { game: read Game, names: List<Text>, seat: Int }
 
 // Describes an event of the move that has just been played.
 pub fn View.describe(self, event: Event) -> Text {
+  // Everyone's totals are secret until then.
+  proved require if event is :week_ended { @game.phase is :over }
+
   match event {
     :moved(mover, move) if mover == @seat => own_move(move)
     :moved(mover, move) => "{@names[mover]} {seen_by_others(move)}."
     :day_began(day) => @morning(day)
     :dealt(owner, opening) => count(@names[owner], opening)
-    :day_ended(market) => @evening(market)
-    :week_ended => @standings()
+    :day_ended(market) => "{@evening(market)}\n{@own_misery(market)}"
+    :week_ended => standings(@names, @game.totals(), @game.winners())
   }
 }
 
@@ -50,14 +56,14 @@ fn with_misery(chores: [Chore], ranking: Ranking) -> Text {
 
 fn numbers(flaps: [Flap]) -> Text { flaps.map(flap => "{flap}").join(" ") }
 
-fn View.names_of(self, seats: [Int]) -> List<Text> { seats.map(seat => @names[seat]) }
+fn names_of(names: [Text], seats: [Int]) -> List<Text> { seats.map(seat => names[seat]) }
 
 fn View.morning(self, day: Int) -> Text {
   "\n=== {day_names[day]} ===\n{@names[@game.writer(0)]} writes first. {@counting_order()}"
 }
 
 fn View.counting_order(self) -> Text {
-  order = @names_of(@game.counting_seats()).join(", then ")
+  order = names_of(@names, @game.counting_seats()).join(", then ")
   "The count will begin at flap {@game.first_flap()}, for {order}."
 }
 
@@ -81,28 +87,30 @@ fn View.evening(self, market: Market) -> Text {
   circles = market.circles()
   if circles.is_empty() { lines.push("No circle closes, so nobody escapes.") }
   for circle in circles {
-    lines.push("A circle closes: {@names_of(circle + [circle[0]]).join(" -> ")}.")
+    lines.push("A circle closes: {names_of(@names, circle + [circle[0]]).join(" -> ")}.")
   }
 
   held = market.settle()
   jobs = List.filled_by(held.size, seat => "{@names[seat]} does {held[seat].name}")
-  misery = market.rankings[@seat].misery(held[@seat])
   lines.push("Today {jobs.join(", ")}.")
-  lines.push("Your misery is {misery} today, and {@game.total_misery(@seat)} for the week.")
   lines.join("\n")
 }
 
-fn View.standings(self) -> Text {
+fn View.own_misery(self, market: Market) -> Text {
+  misery = market.rankings[@seat].misery(market.settle()[@seat])
+  "Your misery is {misery} today, and {@game.total_misery(@seat)} for the week."
+}
+
+fn standings(names: [Text], totals: [Int], winners: [Int]) -> Text {
   var lines: List<Text> = ["\n=== The week's misery ==="]
-  seats = List.filled_by(@game.size, seat => seat)
-  for seat in seats.sorted_by(each => @game.total_misery(each)) {
-    total = @game.total_misery(seat)
-    lines.push("    {"{total}".pad_start(2)} {"#".repeat(total)} {@names[seat]}")
+  seats = List.filled_by(totals.size, seat => seat)
+  for seat in seats.sorted_by(each => totals[each]) {
+    total = totals[seat]
+    lines.push("    {"{total}".pad_start(2)} {"#".repeat(total)} {names[seat]}")
   }
 
-  winners = @names_of(@game.winners())
   verb = if winners.size == 1 { "wins" } else { "share the win" }
-  lines.push("{winners.join(" and ")} {verb}!")
+  lines.push("{names_of(names, winners).join(" and ")} {verb}!")
   lines.join("\n")
 }
 
@@ -117,47 +125,48 @@ pub fn View.summary(self) -> Text {
 
 // Shows what this housemate needs to know for their move, and asks for it.
 pub fn View.prompt(self) -> Text {
+  // Asked out of turn, it would show which chores are left.
+  proved require 0 <= @seat < @game.size and @game.is_waiting_for(@seat)
+
   match @game.phase {
     :ranking(_) => """
       The chores: {Chore.all.map(chore => chore.name).join(", ")}.
       > Rank them in secret, least hated first. Initials will do, as in: rank c s l d v i b t
       """
     :writing(teller) => """
-      {@drawing(teller)}
+      {drawing(@flap_labels(teller))}
       Left to write, with your misery: {with_misery(teller.unwritten_chores(), @ranking())}.
       > Your turn: write CHORE FLAP. The blank flaps are {numbers(teller.blank_flaps())}.
       """
     :picking(teller, _) => """
-      {@drawing(teller)}
+      {drawing(@flap_labels(teller))}
       {@counting_order()}
       Each count steps once per letter, then NUMBER more, going on from where the last one ended.
       > In secret: pick WORD NUMBER, with a number from 1 to 8.
       """
-    :pointing(market, _) => @pointing_prompt(market)
+    :pointing(market, _) => pointing_prompt(market.dealt, market.dealt[@seat], @ranking())
     :over => "The week is over."
   }
 }
 
 fn View.ranking(self) -> read Ranking { @game.rankings[@seat] }
 
-fn View.pointing_prompt(self, market: Market) -> Text {
-  own = market.dealt[@seat]
-  better = market.dealt.filter(chore => @ranking().misery(chore) < @ranking().misery(own))
+fn pointing_prompt(dealt: [Chore], own: Chore, ranking: Ranking) -> Text {
+  better = dealt.filter(chore => ranking.misery(chore) < ranking.misery(own))
   wishes = if better.is_empty() {
     "Nobody has a chore that you'd rather do."
   } else {
-    "You'd rather have: {with_misery(better, @ranking())}."
+    "You'd rather have: {with_misery(better, ranking)}."
   }
 
   """
-    You have {own.name}, for {@ranking().misery(own)} misery. {wishes}
+    You have {own.name}, for {ranking.misery(own)} misery. {wishes}
     > In secret: point CHORE. To keep yours, point {own.name}.
     """
 }
 
 // The teller from above, with its flaps running clockwise.
-fn View.drawing(self, teller: Teller) -> Text {
-  labels = List.filled_by(8, i => @flap_label(teller, i + 1))
+fn drawing(labels: [Text]) -> Text {
   width = labels.map(label => label.char_count()).max() else panic("there are flaps")
   [a, b, c, d, e, f, g, h] = labels.map(label => label.pad_end(width)) else panic("there are eight")
   edge = "-".repeat(width + 2)
@@ -169,6 +178,10 @@ fn View.drawing(self, teller: Teller) -> Text {
     "\\{edge}+{edge}+{edge}/",
   ]
   rows.map(row => "    {row}").join("\n")
+}
+
+fn View.flap_labels(self, teller: Teller) -> List<Text> {
+  List.filled_by(8, i => @flap_label(teller, i + 1))
 }
 
 // A flap shows who wrote on it, and only its writer is reminded of the chore.

@@ -2,7 +2,7 @@
 part of game
 
 // On the first day, seat 0 writes first. Each day begins one seat further on.
-spec fn writer_at(game: Game, turn: Int) -> Int { (game.days.size + turn) % game.size }
+pub spec fn writer_at(game: Game, turn: Int) -> Int { (game.days.size + turn) % game.size }
 
 // Counting goes in the opposite order to the first round of writing.
 spec fn counted_at(game: Game, turn: Int) -> Int { writer_at(game, game.size - 1 - turn) }
@@ -140,7 +140,7 @@ spec fn is_morning(after: Game, event: Event) -> Bool {
 }
 
 // Adds up the place in a seat's own ranking of each chore that it has done, counting from 1.
-spec fn misery_so_far(game: Game, seat: Int) -> Int {
+pub spec fn misery_so_far(game: Game, seat: Int) -> Int {
   ranking = game.rankings.get(seat) else return 0
   game.days.sum(day => place_in(ranking.order, day.get(seat)))
 }

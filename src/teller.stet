@@ -80,9 +80,13 @@ pub fn Teller.blank_flaps(self) -> List<Flap> {
 
   claim if @writings.size < flap_count { not result.is_empty() }
 
-  proof one_is_left(Fold(1).flaps, @writings.map(writing => writing.flap))
-  Fold(1).flaps.filter(flap => not @writings.any(writing => writing.flap == flap))
+  proof one_is_left(Fold(1).flaps, @written_flaps())
+  flaps_other_than(@written_flaps())
 }
+
+pub fn Teller.written_flaps(self) -> List<Flap> { @writings.map(writing => writing.flap) }
+
+fn flaps_other_than(used: [Flap]) -> List<Flap> { Fold(1).flaps.filter(flap => not used.has(flap)) }
 
 pub fn Teller.unwritten_chores(self) -> List<Chore> {
   claim every chore: Chore {

@@ -1,0 +1,118 @@
+// Says what a housemate may know of a game, and proves that their narration depends on no more.
+// None of this runs.
+part of narration
+
+// True if two games differ only in what's secret from this seat.
+pub spec fn look_alike(a: Game, b: Game, seat: Int) -> Bool {
+  if a.size != b.size or not 0 <= seat < a.size or a.days != b.days { return false }
+  if a.rankings.get(seat) != b.rankings.get(seat) { return false }
+  match a.phase {
+    :ranking(x) => b.phase is :ranking(y) and same_are_in(x, y)
+    :writing(x) => b.phase is :writing(y)
+      and tellers_look_alike(a, x, y, seat)
+      // On your own turn, you're shown which chores are left.
+      and if a.is_waiting_for(seat) { x.unwritten_chores() == y.unwritten_chores() }
+    :picking(x, x_picks) => b.phase is :picking(y, y_picks)
+      and tellers_look_alike(a, x, y, seat)
+      and same_are_in(x_picks, y_picks)
+    :pointing(x, x_has_pointed) => b.phase is :pointing(y, y_has_pointed)
+      and x.dealt == y.dealt
+      and x_has_pointed == y_has_pointed
+    :over => b.phase is :over
+      and every each in 0..a.size { misery_so_far(a, each) == misery_so_far(b, each) }
+  }
+}
+
+// You know who has moved, but not how.
+spec fn same_are_in<T: Exact>(x: [T?], y: [T?]) -> Bool {
+  x.size == y.size and every seat, move in x { (move is none) == (y[seat] is none) }
+}
+
+// You know which flap was written on each turn, and the chores that you wrote yourself.
+spec fn tellers_look_alike(game: Game, x: Teller, y: Teller, seat: Int) -> Bool {
+  x.writings.size == y.writings.size and every turn, writing in x.writings {
+    writing.flap == y.writings[turn].flap
+      and if writer_at(game, turn) == seat { writing.chore == y.writings[turn].chore }
+  }
+}
+
+// The same for two events. Game.play's claims say that :dealt only comes once every pick is in,
+// :day_ended once everyone has pointed, and :week_ended after the seventh day.
+spec fn events_look_alike(x: Event, y: Event, seat: Int) -> Bool {
+  match x {
+    :moved(mover, move) => y is :moved(same, other)
+      and same == mover
+      and if mover == seat { move == other } else { moves_look_alike(move, other) }
+    :day_ended(market) => y is :day_ended(other)
+      and market.dealt == other.dealt
+      and market.wants == other.wants
+      and market.rankings.get(seat) == other.rankings.get(seat)
+    :day_began(_) | :dealt(_, _) | :week_ended => x == y
+  }
+}
+
+spec fn moves_look_alike(x: Move, y: Move) -> Bool {
+  match x {
+    :rank(_) => y is :rank(_)
+    :write(writing) => y is :write(other) and writing.flap == other.flap
+    :pick(_) => y is :pick(_)
+    :point(_) => y is :point(_)
+  }
+}
+
+spec fn views_look_alike(a: View, b: View) -> Bool {
+  a.seat == b.seat and a.names == b.names and look_alike(a.game, b.game, a.seat)
+}
+
+pub proof fn same_are_awaited(a: Game, b: Game, seat: Int) {
+  require look_alike(a, b, seat)
+  claim a.awaited_seats() == b.awaited_seats()
+
+  prove every each in 0..a.size { a.is_waiting_for(each) == b.is_waiting_for(each) }
+}
+
+pub proof fn summary_keeps_secrets(a: View, b: View) {
+  require views_look_alike(a, b)
+  claim if a.summary() returns x and b.summary() returns y { x == y }
+}
+
+pub proof fn prompt_keeps_secrets(a: View, b: View) {
+  require views_look_alike(a, b), a.game.is_waiting_for(a.seat)
+  claim if a.prompt() returns x and b.prompt() returns y { x == y }
+
+  match (a.game.phase, b.game.phase) {
+    (:writing(x), :writing(y)) | (:picking(x, _), :picking(y, _)) => {
+      labels_keep_secrets(a, b, x, y)
+      prove x.written_flaps() == y.written_flaps()
+      prove x.blank_flaps() == y.blank_flaps()
+    }
+    else => {}
+  }
+
+  prove a.game.counting_seats() == b.game.counting_seats()
+}
+
+proof fn labels_keep_secrets(a: View, b: View, x: Teller, y: Teller) {
+  require views_look_alike(a, b), tellers_look_alike(a.game, x, y, a.seat)
+  claim if a.flap_labels(x) returns first and b.flap_labels(y) returns second { first == second }
+}
+
+pub proof fn description_keeps_secrets(a: View, b: View, x: Event, y: Event) {
+  require views_look_alike(a, b), events_look_alike(x, y, a.seat)
+  require if x is :week_ended { a.game.phase is :over }
+  claim if a.describe(x) returns first and b.describe(y) returns second { first == second }
+}
+
+// Whether a move is refused, and the reason that's given, depend on no secret.
+pub fn refusal_keeps_secrets(take a: Game, take b: Game, seat: Int, move: Move) -> Bool
+    fails nothing {
+  proved require look_alike(a, b, seat)
+  claim result
+
+  refusal_of(a, seat, move) == refusal_of(b, seat, move)
+}
+
+fn refusal_of(take game: Game, seat: Int, move: Move) -> Refusal? {
+  _ = game.play(seat, move) catch refusal { return refusal }
+  none
+}

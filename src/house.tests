@@ -1,0 +1,195 @@
+import ./chores { Chore, Ranking }
+import ./teller { Pick, Teller, Writing }
+
+// Two houses that play the same week, except for what's secret from the watcher. Each client's
+// number is also its name and its key.
+type Twins { houses: List<House>, watcher: Int, rng: random.Rng, now: MonotonicTime }
+
+fn Twins.new(size: HouseSize, seed: Int) -> Twins {
+  now = Clock.monotonic()
+  var house = House("flat", seed, now), rng = random.new(seed)
+  for client in 0..size { house.join(client, "{client}", "{client}") }
+  house.act(0, :start, now)
+  _ = house.take_notices()
+  watcher = rng.below(size)
+  Twins { houses: [copy house, house], watcher, rng, now }
+}
+
+fn Twins.game(self, world: Int) -> read Game { @houses[world].game else panic("it's under way") }
+
+fn House.client_at(self, seat: Int) -> Int {
+  @members[seat].key.to_int() else panic("it's a number")
+}
+
+fn House.come_back(edit self, seat: Int) {
+  client = @client_at(seat)
+  _ = @rejoin(client, "{client}", "{client}")
+}
+
+// The week's totals are no secret once it's over.
+fn House.heard_by(edit self, client: Int) -> Text {
+  notices = @take_notices().filter(notice => notice.client == client)
+  notices.map(notice => Text(notice.text.cut_text("=== The week's misery").0)).join("\n")
+}
+
+// What this seat would be told if it rejoined, looked or tried anything else just now.
+fn House.probe(self, seat: Int, moves: [Move], now: MonotonicTime) -> List<Text> {
+  client = @client_at(seat)
+  var house = copy self
+  house.come_back(seat)
+  var replies: List<Text> = [house.heard_by(client)]
+  actions = [Action.look, :start] + @names().map(name => Action.skip(name))
+  for action in actions + moves.map(move => Action.play(move)) {
+    house = copy self
+    house.act(client, action, now) catch refusal {
+      replies.push(refusal.message)
+      continue
+    }
+
+    replies.push(house.heard_by(client))
+  }
+
+  replies
+}
+
+fn Twins.compare(edit self) {
+  client = @houses[0].client_at(@watcher)
+  expect @houses[0].heard_by(client) == @houses[1].heard_by(client)
+  if @houses[0].game is none { return }
+
+  chore = Chore.all[@rng.below(8)]
+  writing = Writing { flap: @rng.between(1, 8), chore }
+  moves: List<Move> = [:rank(@any_ranking()), :write(writing), :pick(@any_pick()), :point(chore)]
+  expect @houses[0].probe(@watcher, moves, @now) == @houses[1].probe(@watcher, moves, @now)
+}
+
+// `moves` has one for each house.
+fn Twins.play(edit self, seat: Int, moves: [Move]) {
+  for world, edit house in @houses { house.act(house.client_at(seat), :play(moves[world]), @now) }
+  @compare()
+}
+
+// The seat is cut off and skipped, and comes back once its stand-in has moved.
+fn Twins.step_out(edit self, seat: Int) {
+  for edit house in @houses {
+    house.disconnect(house.client_at(seat))
+    house.act(house.client_at(@watcher), :skip(house.members[seat].name), @now)
+    house.come_back(seat)
+  }
+
+  @compare()
+}
+
+fn Twins.any_ranking(edit self) -> Ranking {
+  var order = copy Chore.all[..]
+  @rng.shuffle(edit order)
+  Ranking.of(order) else panic("that's every chore")
+}
+
+fn Twins.any_pick(edit self) -> Pick {
+  Pick { word: "x".repeat(@rng.between(1, 9)), number: @rng.between(1, 8) }
+}
+
+// Any chore that this seat may point at in all of these houses.
+fn Twins.any_wish(edit self, seat: Int, worlds: [Int]) -> Chore {
+  :pointing(market, _) = @game(0).phase else panic("it's time to point")
+  rankings = worlds.map(world => @game(world).rankings[seat])
+  own = market.dealt[seat]
+  wishes =
+    market.dealt.filter(chore => rankings.all(each => each.misery(chore) <= each.misery(own)))
+  @rng.choice(wishes) else panic("you may keep your own")
+}
+
+// Everyone makes their final move, which is in `finals`. Before that, the others or their stand-ins
+// make one that differs between the houses. The watcher never goes last, as its probes would then
+// end the phase, and rightly show those moves.
+fn Twins.move_in_secret(edit self, finals: [List<Move>]) {
+  last = (@watcher + @rng.between(1, finals.size - 1)) % finals.size
+  for i in 1..=finals.size {
+    seat = (last + i) % finals.size
+    if seat != @watcher and seat != last {
+      if @rng.below(2) == 0 {
+        @step_out(seat)
+      } else {
+        @play(seat, [0, 1].map(world => match finals[seat][world] {
+          :rank(_) => Move.rank(@any_ranking())
+          :point(_) => Move.point(@any_wish(seat, [world]))
+          :pick(_) | :write(_) => Move.pick(@any_pick())
+        }))
+      }
+    }
+
+    @play(seat, finals[seat])
+  }
+}
+
+fn Twins.teller(self, world: Int) -> Teller {
+  match @game(world).phase {
+    :writing(teller) | :picking(teller, _) => teller
+    else => panic("there's no teller")
+  }
+}
+
+// If two flaps will stay closed, then two of the others in a row trade chores in the second house.
+fn Twins.write(edit self) {
+  game = copy @game(0)
+  turns = List
+    .filled_by(7, turn => turn)
+    .filter(turn => game.writer(turn) != @watcher and game.writer(turn + 1) != @watcher)
+  traded = if game.size <= 6 { @rng.choice(turns) } else { none }
+  for turn in 0..7 {
+    seat = game.writer(turn)
+
+    // After the seventh writing, a stand-in would go straight on to pick.
+    may_step_out = seat != @watcher and turn < 6 and traded != turn and traded != turn - 1
+    if may_step_out and @rng.below(4) == 0 {
+      @step_out(seat)
+      continue
+    }
+
+    flap = @rng.choice(@teller(0).blank_flaps()) else panic("a flap is left")
+    var left = @teller(0).unwritten_chores()
+    @rng.shuffle(edit left)
+    chores: List<Chore> = if traded == turn - 1 {
+      [1, 0].map(other => @teller(other).writings[turn - 1].chore)
+    } else {
+      [left[0], left[if traded == turn { 1 } else { 0 }]]
+    }
+
+    @play(seat, chores.map(chore => Move.write(Writing { flap, chore })))
+  }
+}
+
+// Picks, by seat, that leave the traded flaps closed.
+fn Twins.final_picks(edit self) -> List<Pick> {
+  game = copy @game(0)
+  loop {
+    picks = List.filled_by(game.size, _ => @any_pick())
+    counted = game.counting_seats().map(seat => picks[seat])
+    if @teller(0).deal(game.first_flap(), counted) == @teller(1).deal(game.first_flap(), counted) {
+      return picks
+    }
+  }
+}
+
+test "other people's secrets change nothing that you're told all week" (
+  size: HouseSize,
+  seed: Int,
+) {
+  var twins = Twins(size, seed)
+  twins.move_in_secret(List.filled_by(size, seat => {
+    first = twins.any_ranking()
+    second = if seat == twins.watcher { copy first } else { twins.any_ranking() }
+    [Move.rank(first), Move.rank(second)]
+  }))
+
+  for _ in 0..7 {
+    twins.write()
+    twins.move_in_secret(twins.final_picks().map(pick => List.filled(2, Move.pick(pick))))
+    twins.move_in_secret(
+      List.filled_by(size, seat => List.filled(2, Move.point(twins.any_wish(seat, [0, 1]))))
+    )
+  }
+
+  expect twins.houses.all(house => house.game is none)
+}

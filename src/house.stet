@@ -36,6 +36,14 @@ pub fn House.is_deserted(self) -> Bool { @members.all(member => member.client is
 pub fn House.take_notices(edit self) -> List<Notice> { replace(edit @notices, []) }
 
 pub fn House.join(edit self, client: Int, name: Str, key: Str) fails Refusal {
+  // A newcomer gets a new seat, under a new name, and only between weeks.
+  claim succeeds
+    == (old @game is none
+      and (old @members).size < 8
+      and every member in old @members { member.name != name })
+  claim @members
+    == if succeeds { old @members + [Member { name, key, client }] } else { old @members }
+
   if @game is not none { fail Refusal.under_way }
   if @members.any(member => member.name == name) { fail Refusal.name_taken }
   if @members.size >= max_housemates { fail Refusal.house_full }
@@ -47,6 +55,21 @@ pub fn House.join(edit self, client: Int, name: Str, key: Str) fails Refusal {
 
 // Returns the client that had the seat until now, if the server hadn't noticed it go.
 pub fn House.rejoin(edit self, client: Int, name: Str, key: Str) -> Int? fails Refusal {
+  // A seat only changes hands for its own name and key.
+  claim @members.size == (old @members).size and @game == old @game
+  claim every seat, was in old @members {
+    @members[seat] == was
+      or (was.name == name and was.key == key and @members[seat] == Member { name, key, client })
+  }
+
+  // Those always get you back in.
+  claim if (old @members).first_where(member => member.name == name) is some(member)
+      and member.key == key {
+    succeeds and result == member.client and @members.has(Member { name, key, client })
+  } else {
+    fails and identical(self, old self)
+  }
+
   seat = @members.find_where(member => member.name == name) else fail Refusal.no_such_seat
   if not sha256.constant_time_eq(key, @members[seat].key) { fail Refusal.no_such_seat }
 
@@ -80,6 +103,11 @@ fn House.move_out(edit self, seat: Int) {
 }
 
 pub fn House.act(edit self, client: Int, action: Action, now: MonotonicTime) fails Refusal {
+  // A move is only made for your own seat, or for one that has a stand-in.
+  claim before House.make_move(house, mover, _) {
+    house.members.get(mover) is some(member) and (member.client == client or member.has_stand_in)
+  }
+
   seat = @seat_of(client)
   if replace(edit @members[seat].has_stand_in, false) {
     @tell_everyone("{@members[seat].name} is back.")
@@ -107,6 +135,13 @@ fn House.start(edit self, seat: Int, now: MonotonicTime) fails Refusal {
 }
 
 fn House.skip(edit self, name: Str, now: MonotonicTime) fails Refusal {
+  // Only someone who is awaited can be skipped: at once if they're cut off, or after two minutes.
+  claim before House.hand_to_stand_in(_, skipped, _) {
+    (old self).awaited_seats().has(skipped)
+      and (old @members)[skipped].name == name
+      and ((old @members)[skipped].client is none or now - old @asked_at >= 2m)
+  }
+
   seat =
     @awaited_seats().first_where(each => @members[each].name == name) else fail Refusal.skip_usage
   if @members[seat].client is not none and now - @asked_at < time_to_move { fail Refusal.too_soon }

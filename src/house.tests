@@ -1,18 +1,23 @@
 import ./chores { Chore, Ranking }
 import ./teller { Pick, Teller, Writing }
 
-// Two houses that play the same week, except for what's secret from the watcher. Each client's
-// number is also its name and its key.
+// Each client's number is also its name and its key.
+fn started_house(size: HouseSize, seed: Int, now: MonotonicTime) -> House {
+  var house = House("flat", seed, now)
+  for client in 0..size { house.join(client, "{client}", "{client}") }
+  house.act(0, :start, now)
+  _ = house.take_notices()
+  house
+}
+
+// Two houses that play the same week, except for what's secret from the watcher.
 type Twins { houses: List<House>, watcher: Int, rng: random.Rng, now: MonotonicTime }
 
 fn Twins.new(size: HouseSize, seed: Int) -> Twins {
   now = Clock.monotonic()
-  var house = House("flat", seed, now), rng = random.new(seed)
-  for client in 0..size { house.join(client, "{client}", "{client}") }
-  house.act(0, :start, now)
-  _ = house.take_notices()
+  var rng = random.new(seed)
   watcher = rng.below(size)
-  Twins { houses: [copy house, house], watcher, rng, now }
+  Twins { houses: List.filled(2, started_house(size, seed, now)), watcher, rng, now }
 }
 
 fn Twins.game(self, world: Int) -> read Game { @houses[world].game else panic("it's under way") }
@@ -192,4 +197,41 @@ test "other people's secrets change nothing that you're told all week" (
   }
 
   expect twins.houses.all(house => house.game is none)
+}
+
+// The others are cut off, quit or just fall silent, each at its own point in the week.
+test "one housemate can finish the week, whenever the others wander off" (
+  size: HouseSize,
+  seed: Int,
+) {
+  var now = Clock.monotonic(), rng = random.new(seed), heard = ""
+  var house = started_house(size, seed, now), away = Set<Int>()
+  while house.game is some(game) {
+    seat = rng.choice(game.awaited_seats()) else panic("somebody is awaited")
+    move = stand_in.choose_move(game, seat, edit rng)
+    client = house.client_at(seat)
+    if away.has(client) {
+      if house.members[seat].client is not none {
+        expect house.act(0, :skip("{client}"), house.asked_at + 119s) fails :too_soon
+        now += 2m
+      }
+
+      house.act(0, :skip("{client}"), now)
+    } else if client != 0 and rng.below(20) == 0 {
+      away.add(client)
+      match rng.below(3) {
+        0 => house.disconnect(client)
+        1 => house.quit(client, now)
+        else => {}
+      }
+    } else {
+      house.act(client, :play(move), now)
+    }
+
+    expect house.awaited_seats().all(each => not house.members[each].has_stand_in)
+    heard.add(house.heard_by(0))
+  }
+
+  expect heard.count("Everyone points!") == 7
+  expect house.members.all(member => member.client is not none and not member.has_stand_in)
 }

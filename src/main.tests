@@ -195,6 +195,37 @@ test "a connected housemate gets two minutes, and can take over again" with scen
   })
 }
 
+test "only a new move to make restarts the two minutes" with scenarios {
+  with_server(() => {
+    rejoin = start_week()
+    _ = send("bob", "rank b c d i l s t v\n")
+    wait(100s)
+    _ = send("bob", "rank v t s l i d c b\nquit\n")
+    _ = send("ann", "rank b c d i l s t v\n")
+    _ = send("cat", "look\nsay One moment!\n")
+    expect send("cat again", rejoin).contains("> Rank them")
+    expect send("ann", "skip cat\n").contains("gets two minutes")
+    wait(20s)
+    expect send("ann", "skip cat\n").contains("=== Monday ===")
+  })
+}
+
+test "a key only opens the seat that it was given for" with scenarios {
+  with_server(() => {
+    rejoin = start_week()
+    key = rejoin.trim().last_bytes(32)
+    for i, wrong in [key[..31], "{key}0", key[..1]] {
+      expect send("thief{i}", "rejoin flat cat {wrong}\n").contains("no seat is being kept")
+    }
+
+    // The same name in another house gets another key, and nobody is told of the attempts.
+    welcome = send("other cat", "join barn cat\n")
+    expect welcome.contains("rejoin barn cat") and not welcome.contains(key)
+    expect send("other cat", rejoin) == "Sorry, you're already in a house.\n"
+    expect receive("cat") == "" and receive("ann") == ""
+  })
+}
+
 test "a house is forgotten once nobody is connected to it" with scenarios {
   with_server(() => {
     rejoin = start_week()

@@ -10,6 +10,19 @@ fn started_house(size: HouseSize, seed: Int, now: MonotonicTime) -> House {
   house
 }
 
+test "look names everyone who is awaited, and only prompts you if you are" {
+  now = Clock.monotonic()
+  var house = started_house(3, 1, now)
+  [first, second, third] = house.names() else panic("there are three")
+  client = house.client_at(1)
+  house.act(client, :look, now)
+  expect house.heard_by(client).contains("Waiting for {first}, {second}, {third}.\nThe chores: ")
+
+  house.act(client, :play(:rank(Ranking.of(Chore.all) else panic("that's every chore"))), now)
+  house.act(client, :look, now)
+  expect house.heard_by(client).ends_with("Waiting for {first}, {third}.")
+}
+
 // Two houses that play the same week, except for what's secret from the watcher.
 type Twins { houses: List<House>, watcher: Int, rng: random.Rng, now: MonotonicTime }
 

@@ -72,6 +72,87 @@ test "the evening shows the pointing, the circles and your own misery" {
     """)
 }
 
+test "a writer is shown every chore and flap that's left" {
+  expect story(monday()[..5], 2).ends_with("""
+    Left to write, with your misery: dishes 3, ironing 4, laundry 5, shopping 6, toilet 7, vacuuming 8.
+    > Your turn: write CHORE FLAP. The blank flaps are 3 4 5 6 7 8.
+
+    """)
+}
+
+test "you're told your own moves in full" {
+  told = story(monday(), 1)
+  expect told.contains("Your misery for each chore: vacuuming 1, toilet 2, shopping 3,")
+  expect told.contains("You write cooking under flap 2.\n")
+  expect told.contains("You write vacuuming under flap 8.\n")
+  expect told.contains("You pick pink and 1.\n") and told.contains("You point at vacuuming.\n")
+  expect story(monday(), 0).contains("You pick blue and 2.\n")
+}
+
+test "an evening without a circle leaves the deal as it was" {
+  var moves = monday()
+  moves[14].1 = :point(:bins)
+  expect story(moves, 0).contains("""
+    No circle closes, so nobody escapes.
+    Today ann does vacuuming, bob does bins, zoë does ironing.
+    Your misery is 8 today, and 8 for the week.
+    """)
+}
+
+test "the summary has the day, and your own total and ranking" {
+  var game = Game(3)
+  for (mover, move) in monday() { _ = game.play(mover, move) }
+  expect View { game, names, seat: 2 }.summary()
+    .starts_with("It's Tuesday, and your misery so far is 4.\nYour misery for each chore: bins 1,")
+}
+
+// Each day the chores are written in order from where the count begins. Each count takes two steps,
+// so the three who are counted get cooking, ironing and shopping, and they keep them.
+fn quiet_week(orders: [List<Chore>]) -> List<(Int, Move)> {
+  var moves = List.filled_by(3, seat => (seat, Move.rank(ranking_of(orders[seat]))))
+  for day in 0..7 {
+    for turn in 0..7 {
+      writing = Writing { flap: (day + turn) % 8 + 1, chore: Chore.all[turn] }
+      moves.push(((day + turn) % 3, :write(writing)))
+    }
+
+    for seat in 0..3 { moves.push((seat, :pick(Pick { word: "a", number: 1 }))) }
+    for turn in 0..3 {
+      moves.push(((day + 2 - turn) % 3, :point(Chore.all[2 * turn + 1])))
+    }
+  }
+
+  moves
+}
+
+test "a week runs from Monday to Sunday, and ends with the totals, lowest first" {
+  told = story(quiet_week(List.filled(3, copy Chore.all[..])), 0)
+  headings = told.lines()
+    .filter(line => line.starts_with("==="))
+    .map(line => line.trim_chars(ascii_set("= ")))
+  expect headings.join(" ")
+    == "Monday Tuesday Wednesday Thursday Friday Saturday Sunday The week's misery"
+  expect told.ends_with("""
+    Your misery is 6 today, and 30 for the week.
+
+    === The week's misery ===
+        26 ########################## zoë
+        28 ############################ bob
+        30 ############################## ann
+    zoë wins!
+
+    """)
+}
+
+test "a tie is announced as a shared win" {
+  usual = copy Chore.all[..]
+  expect story(quiet_week([usual, usual, usual.reversed()]), 0).ends_with("bob wins!\n")
+
+  // ann's seven chores now add up to 26, as zoë's do.
+  anns: List<Chore> = [:bins, :cooking, :dishes, :shopping, :ironing, :laundry, :toilet, :vacuuming]
+  expect story(quiet_week([anns, usual, usual]), 0).ends_with("ann and zoë share the win!\n")
+}
+
 // The next tests change one of zoë's secrets, and expect the others to be told exactly the same.
 test "a ranking stays secret all day" (swaps: List<(Flap, Flap)>) {
   var order = copy Chore.all[..], moves = monday()

@@ -21,6 +21,26 @@ test "a stand-in is about as likely to write any chore that's left" {
   expect counts.size == 7 and counts.all((chore, count) => chore != :dishes and 70 <= count <= 130)
 }
 
+test "a stand-in's ranking and number can't be foreseen" {
+  var rng = random.new(1), game = after_first_writing()
+  favorites = List.filled_by(200, _ => {
+    :rank(ranking) = choose_move(Game(3), 0, edit rng) else panic("it's time to rank")
+    ranking.order[0]
+  })
+
+  expect Set.of(favorites) == Set.of(Chore.all)
+  for turn in 1..7 {
+    _ = game.play(turn % 3, choose_move(game, turn % 3, edit rng))
+  }
+
+  numbers = List.filled_by(200, _ => {
+    :pick(pick) = choose_move(game, 0, edit rng) else panic("it's time to pick")
+    pick.number
+  })
+
+  expect Set.of(numbers).size == 8
+}
+
 test "a stand-in points at the housemate's best chore" {
   var game = after_first_writing(), rng = random.new(1)
   while game.phase is not :pointing(_, _) {

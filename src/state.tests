@@ -54,6 +54,22 @@ test "whoever comes and goes, nothing is left behind" (steps: List<(Person, Deed
   expect state.houses.is_empty() and state.clients.is_empty()
 }
 
+test "every seat gets a key of its own, and every house its own draw for seats" {
+  var state = State {}, tx = Tx.for_test(), keys = Set<Text>(), tables = Set<Text>()
+  for house in 0..100 {
+    clients = List.filled_by(3, _ => state.connect())
+    for i, client in clients { state.join(edit tx, client, "h{house}", "p{i}") }
+    state.act(edit tx, clients[0], :start)
+    for client in clients {
+      lines = state.take_outbox(client).text.lines().map(line => Text(line))
+      keys.add(lines[0].last_bytes(32))
+      tables.extend(lines.filter(line => line.contains("Round the table")))
+    }
+  }
+
+  expect keys.size == 300 and tables.size == 6
+}
+
 test "a client that stops reading is cut off, and its outbox stops growing" {
   var state = State {}, tx = Tx.for_test()
   client = state.connect()

@@ -11,7 +11,9 @@ pub spec fn look_alike(a: Game, b: Game, seat: Int) -> Bool {
     :writing(x) => b.phase is :writing(y)
       and tellers_look_alike(a, x, y, seat)
       // On your own turn, you're shown which chores are left.
-      and if a.is_waiting_for(seat) { x.unwritten_chores() == y.unwritten_chores() }
+      and if writer_at(a, x.writings.size) == seat {
+        every chore: Chore { is_on_teller(x, chore) == is_on_teller(y, chore) }
+      }
     :picking(x, x_picks) => b.phase is :picking(y, y_picks)
       and tellers_look_alike(a, x, y, seat)
       and same_are_in(x_picks, y_picks)
@@ -21,6 +23,10 @@ pub spec fn look_alike(a: Game, b: Game, seat: Int) -> Bool {
     :over => b.phase is :over
       and every each in 0..a.size { misery_so_far(a, each) == misery_so_far(b, each) }
   }
+}
+
+spec fn is_on_teller(teller: Teller, chore: Chore) -> Bool {
+  any writing in teller.writings { writing.chore == chore }
 }
 
 // You know who has moved, but not how.
@@ -83,6 +89,15 @@ pub proof fn prompt_keeps_secrets(a: View, b: View) {
   match (a.game.phase, b.game.phase) {
     (:writing(x), :writing(y)) | (:picking(x, _), :picking(y, _)) => {
       labels_keep_secrets(a, b, x, y)
+      if a.game.phase is :writing(_) {
+        filter_same(
+          Chore.all,
+          chore => not x.writings.any(writing => writing.chore == chore),
+          chore => not y.writings.any(writing => writing.chore == chore),
+        )
+        prove x.unwritten_chores() == y.unwritten_chores()
+      }
+
       prove x.written_flaps() == y.written_flaps()
       prove x.blank_flaps() == y.blank_flaps()
     }

@@ -69,7 +69,7 @@ fn Game.counting_order(self, at: Int) -> Int { (@days.size + @size - 1 - at) % @
 pub fn Game.counting_seats(self) -> List<Int> {
   claim result.size == @size
   claim every turn, seat in result { seat == counted_at(self, turn) }
-  claim every turn, seat in result { 0 <= seat < @size and result[seat] == turn } by { cases @size }
+  claim every turn, seat in result { 0 <= seat < @size and result[seat] == turn }
 
   List.filled_by(@size, turn => @counting_order(turn))
 }

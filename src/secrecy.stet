@@ -73,8 +73,6 @@ spec fn views_look_alike(a: View, b: View) -> Bool {
 pub proof fn same_are_awaited(a: Game, b: Game, seat: Int) {
   require look_alike(a, b, seat)
   claim a.awaited_seats() == b.awaited_seats()
-
-  prove every each in 0..a.size { a.is_waiting_for(each) == b.is_waiting_for(each) }
 }
 
 pub proof fn summary_keeps_secrets(a: View, b: View) {
@@ -103,8 +101,6 @@ pub proof fn prompt_keeps_secrets(a: View, b: View) {
     }
     else => {}
   }
-
-  prove a.game.counting_seats() == b.game.counting_seats()
 }
 
 proof fn labels_keep_secrets(a: View, b: View, x: Teller, y: Teller) {

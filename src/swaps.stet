@@ -83,7 +83,6 @@ pub fn Market.circles(self) -> List<List<Int>> {
   var circles = List<List<Int>>()
   for seat, wanted in @wants {
     invariant every circle in circles { is_circle(@wants, circle) }
-    invariant are_apart(circles)
     invariant every earlier in 0..seat {
       if swaps(@wants, earlier) {
         any circle in circles { circle.has(earlier) }
@@ -119,8 +118,6 @@ fn Market.circle_from(self, seat: Int) -> List<Int> {
       and 0 <= at < @wants.size
       and leads_back(@wants, at)
     invariant at == seat or not circle.has(at)
-    invariant circle.size <= @wants.size
-    invariant at != seat or circle.size >= 2
     decreases @wants.size - circle.size
 
     proof circles_are_closed(@wants, at, at)
@@ -165,10 +162,6 @@ proof fn circles_meet_at_start(wants: [Int], a: [Int], b: [Int], at: Int) {
   require is_circle(wants, a), is_circle(wants, b), 0 <= at < a.size
   decreases a.size - at
   claim if b.has(a[at]) { b.has(a[0]) }
-
-  if b.find(a[at]) is some(i) {
-    prove wants[a[at]] == b[if i + 1 < b.size { i + 1 } else { 0 }]
-  }
 
   if at + 1 < a.size { circles_meet_at_start(wants, a, b, at + 1) }
 }

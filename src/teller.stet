@@ -150,13 +150,7 @@ pub fn Teller.deal(self, first: Flap, picks: [Pick]) -> List<Opening> {
   proof pigeonhole(@writings, writing => writing.flap, Fold(first).flaps)
   var fold = Fold(first), openings = List<Opening>()
   for turn, pick in picks {
-    invariant openings.size == turn and fold.flaps.size == flap_count - turn
-    invariant every flap in fold.flaps {
-      any writing in @writings { writing.flap == flap }
-    }
-
     invariant every opening in openings { not fold.flaps.has(opening.found.flap) }
-    invariant every i, opening in openings { opening.pick == picks[i] }
     invariant is_counted_out(self, first, openings)
     invariant if turn == 0 {
       is_fresh(fold, first)

@@ -84,22 +84,27 @@ pub proof fn prompt_keeps_secrets(a: View, b: View) {
   require views_look_alike(a, b), a.game.is_waiting_for(a.seat)
   claim if a.prompt() returns x and b.prompt() returns y { x == y }
 
+  same_are_left(a.game, b.game, a.seat)
   match (a.game.phase, b.game.phase) {
-    (:writing(x), :writing(y)) | (:picking(x, _), :picking(y, _)) => {
-      labels_keep_secrets(a, b, x, y)
-      if a.game.phase is :writing(_) {
-        filter_same(
-          Chore.all,
-          chore => not x.writings.any(writing => writing.chore == chore),
-          chore => not y.writings.any(writing => writing.chore == chore),
-        )
-        prove x.unwritten_chores() == y.unwritten_chores()
-      }
-
-      prove x.written_flaps() == y.written_flaps()
-      prove x.blank_flaps() == y.blank_flaps()
-    }
+    (:writing(x), :writing(y)) | (:picking(x, _), :picking(y, _)) => labels_keep_secrets(a, b, x, y)
     else => {}
+  }
+}
+
+// On your turn to write, the same flaps and chores are left in both games.
+pub proof fn same_are_left(a: Game, b: Game, seat: Int) {
+  require look_alike(a, b, seat), a.is_waiting_for(seat)
+  claim if a.phase is :writing(x) and b.phase is :writing(y) {
+    x.blank_flaps() == y.blank_flaps() and x.unwritten_chores() == y.unwritten_chores()
+  }
+
+  if a.phase is :writing(x) and b.phase is :writing(y) {
+    prove x.written_flaps() == y.written_flaps()
+    filter_same(
+      Chore.all,
+      chore => not x.writings.any(writing => writing.chore == chore),
+      chore => not y.writings.any(writing => writing.chore == chore),
+    )
   }
 }
 

@@ -2,6 +2,7 @@
 import random
 import ./chores { Chore, Ranking }
 import ./game { Game, is_allowed, Move }
+import ./narration { look_alike }
 import ./teller { flap_count, Pick, Writing }
 
 // It uses nothing that the housemate couldn't have seen.
@@ -28,4 +29,14 @@ pub fn choose_move(game: Game, seat: Int, edit rng: random.Rng) -> Move {
     }
     :over => panic("a finished game waits for nobody")
   }
+}
+
+// With the same luck, a stand-in makes the same move whatever the others' secrets are.
+pub fn move_keeps_secrets(a: Game, b: Game, seat: Int, rng: random.Rng) -> Bool {
+  proved require look_alike(a, b, seat) and a.is_waiting_for(seat)
+  claim result
+
+  proof narration.same_are_left(a, b, seat)
+  var first = copy rng, second = copy rng
+  choose_move(a, seat, edit first) == choose_move(b, seat, edit second)
 }

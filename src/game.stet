@@ -90,6 +90,9 @@ pub fn Game.is_waiting_for(self, seat: Int) -> Bool {
 }
 
 pub fn Game.awaited_seats(self) -> List<Int> {
+  claim every seat in 0..@size { result.has(seat) == owes_move(self, seat) }
+  claim every seat in result { 0 <= seat < @size }
+
   seats_with(List.filled_by(@size, seat => @is_waiting_for(seat)))
 }
 

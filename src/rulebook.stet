@@ -7,6 +7,17 @@ pub spec fn writer_at(game: Game, turn: Int) -> Int { (game.days.size + turn) % 
 // Counting goes in the opposite order to the first round of writing.
 spec fn counted_at(game: Game, turn: Int) -> Int { writer_at(game, game.size - 1 - turn) }
 
+// It's this seat's turn to write, or it has yet to make the phase's secret move.
+spec fn owes_move(game: Game, seat: Int) -> Bool {
+  match game.phase {
+    :ranking(rankings) => 0 <= seat < rankings.size and rankings[seat] is none
+    :writing(teller) => seat == writer_at(game, teller.writings.size)
+    :picking(_, picks) => 0 <= seat < picks.size and picks[seat] is none
+    :pointing(_, has_pointed) => has_pointed.get(seat) == false
+    :over => false
+  }
+}
+
 pub spec fn is_allowed(game: Game, seat: Int, move: Move) -> Bool {
   match move {
     :rank(_) => game.phase is :ranking(_)

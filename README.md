@@ -31,19 +31,42 @@ Each count goes on from where the last one ended. So the first to be counted can
 
 The lowest total misery on Sunday night wins. At any time you can `say` something to strike a deal, `look` at where things stand, get `help` or `quit`. If you're cut off, connect again and paste the `rejoin` line that you were given. If someone else wanders off, `skip bob` has a stand-in play for them.
 
-## What's proved
-- The deal gives everyone one chore, and never the same chore to two people. After the swaps, each chore that was dealt still has exactly one owner.
-- No swap leaves you with a chore that you ranked worse than the one that you were dealt.
-- Everyone in a closed circle gets what they pointed at, and everyone else keeps what they had.
-- The flap that opens is the one that you'd reach by stepping round the starting fold, once for each letter and then by the number. Nothing else affects it, and the chore that's found is the one written under it.
-- Given the week's totals, the winners are exactly those with the lowest.
+## What's secret
+The others see each time that you move. Beyond that, they're only shown this:
 
-These are about the rules in src/teller.stet, src/swaps.stet and src/game.stet.
+| Your secret | What they're shown |
+|-|-|
+| Your ranking | What you point at each day, which can't be a chore that you ranked worse than your own, and your total on Sunday night. A stand-in points at your best chore of those dealt, so that's shown too. |
+| What you write | The flap at once, and its chore when it's opened. Each writer also learns which chores are left on their own turn. So the second writer can always tell what the first wrote, and later ones can narrow it down. |
+| Your pick or pointing | Your last one, once everyone's is in. One that you replaced is never shown. |
+
+## What's proved
+These hold for every game and every move (src/teller.stet, swaps.stet, game.stet and rulebook.stet):
+- A move is accepted exactly if it's in the right phase and turn and within the rules, and a refused one changes nothing. Your last ranking, pick or pointing is the one that counts, and only for your seat.
+- The flap that opens is the one that you'd reach by stepping round the starting fold, once for each letter and then by the number. Nothing else affects it. The day's first count starts from a fresh fold, and each later one from the fold that the last one left.
+- You're dealt the chore that's written under the flap that your own pick opened, and no chore is dealt to two people. After the swaps, each chore that was dealt still has exactly one owner.
+- No swap leaves you with a chore that you ranked worse than the one that you were dealt.
+- Everyone in a closed circle gets what they pointed at, and everyone else keeps what they had. The list of circles has exactly those whose chore changes, each once and in pointing order.
+- The day that's recorded is the one after the swaps. A week ends after exactly seven days, your total adds up your own ranking's places for your recorded chores, and the winners are exactly those with the lowest.
+- No move makes the game's rules panic or loop. An unfinished game is always waiting for somebody, and a stand-in always has a move that's accepted.
+
+Secrecy (src/secrecy.stet, house.stet and stand_in.stet):
+- If two games differ only in what's secret from you, you'd get the same text in both for each piece of news, each prompt, and the account of the game that `look` and `rejoin` give. Your move would be refused in both or neither, for the same reason, and your stand-in would make the same move.
+- The game only announces picks and pointing once everyone's is in, and everyone's totals after the seventh day.
+- This stops at the text for one seat. That it's sent to that seat alone, with nothing secret added, is only tested, and nothing checks timing.
+
+Seats (src/house.stet):
+- Rejoining takes a seat only with that seat's name and key, and joining never takes one or happens in the middle of a week.
+- What you type can only make a move for your own seat, or for one that has a stand-in. A skip only works on someone who is awaited, and who is cut off or has had two minutes by the house's timer.
+- This stops at one house. Finding your house, making keys, and when the timer restarts are only tested.
 
 ## What's only tested
-- That what you type reaches those rules as your move, that each count starts from the fold that the last one left, and that you're told truly what came of it.
-- The order of turns, that a week has seven days, and recording each day's chores and adding up their misery.
-- That rankings, hidden chores, picks and pointing stay secret.
-- Joining, rejoining, stand-ins, players who act at the same moment, and slow or rude clients.
+- That what you type reaches the rules as your move, and that the text truly says what came of it.
+- That each text goes to the right connection. src/house.tests plays whole weeks twice, with different secrets, and compares all that one housemate is told, including refusals, `look`, rejoining and stand-ins' moves. It only varies the hidden chores in houses of up to six.
+- That a skip is accepted when it's due, so that one housemate can finish a week that the others have left.
+- That keys, seats, and a stand-in's ranking, chore and number are drawn at random, and that a stand-in points at your best chore.
+- Players who act at the same moment, and slow or rude clients.
 
 test/play.py plays whole weeks in 51 houses at once on the built server, and checks the rules from the players' side.
+
+Outside making a move and choosing a stand-in's, indexes and other assumptions are checked at run time. If one fails, that command is undone and its connection ends.

@@ -283,6 +283,17 @@ test "a housemate who stops reading doesn't hold up the others" with scenarios {
   })
 }
 
+test "a flood of talk can't cut a housemate off, so as to skip them early" with scenarios {
+  with_server(() => {
+    _ = start_week()
+
+    // This takes two seconds, and only then does bob's client catch up.
+    for _ in 0..20 { _ = send("ann", "say {"x".repeat(1000)}\n".repeat(10)) }
+    expect not write_bytes("bob", "", 1s).is_closed()
+    expect send("ann", "skip bob\n").contains("gets two minutes")
+  })
+}
+
 test "a silent stranger is dropped, but a silent housemate isn't" with scenarios {
   with_server(() => {
     move_in("flat", ["ann"])

@@ -1,7 +1,7 @@
 import ./commands
 
 type Person = Int where 0 <= it < 5
-type Deed = join | rejoin | quit | drop | start | look | skip(Person) | sleep | guess(Int)
+type Deed = join | rejoin | quit | drop | start | look | skip(Person) | sleep | guess(Int) | say
 
 const guesses = [
   "rank b c d i l s t v",
@@ -21,6 +21,7 @@ fn State.attempt(edit self, client: Int, name: Str, key: Str, deed: Deed) fails 
     :drop => @dismiss(edit tx, client, "")
     :start => @act(edit tx, client, :start)
     :look => @act(edit tx, client, :look)
+    :say => @act(edit tx, client, :say("x".repeat(1020)))
     :skip(other) => @act(edit tx, client, :skip("p{other}"))
     :sleep => _ = tasks.sleep(2m)
     :guess(n) => {
@@ -30,28 +31,68 @@ fn State.attempt(edit self, client: Int, name: Str, key: Str, deed: Deed) fails 
   }
 }
 
-// Three people have started a week. Then five do as they like, and nothing may panic.
-test "whoever comes and goes, nothing is left behind" (steps: List<(Person, Deed)>) {
-  var state = State {}, tx = Tx.for_test(), keys = List.filled(5, Text(""))
-  var clients = List.filled_by(5, _ => state.connect())
-  opening: List<(Person, Deed)> = [(0, :join), (1, :join), (2, :join), (0, :start)]
-  for (person, deed) in opening + steps {
-    var draft = copy state
-    draft.attempt(clients[person], "p{person}", keys[person], deed) catch _ { continue }
-    state = draft
+// Five people at one house. Each connects again whenever their connection ends.
+type Party { state: State, clients: List<Int>, keys: List<Text> }
 
-    for owner, edit client in clients {
-      outbox = state.take_outbox(client)
-      if outbox.text.cut_text("rejoin flat p{owner} ").1 is some(rest) { keys[owner] = rest[..32] }
-      if outbox.is_last {
-        state.disconnect(edit tx, client)
-        client = state.connect()
-      }
+// The first three have moved in.
+fn Party.new() -> Party {
+  var state = State {}
+  clients = List.filled_by(5, _ => state.connect())
+  var party = Party { state, clients, keys: List.filled(5, Text("")) }
+  for person in 0..3 { _ = party.step(person, :join) }
+  party
+}
+
+// Returns how many bytes each person was sent.
+fn Party.step(edit self, person: Person, deed: Deed) -> List<Int> {
+  var draft = copy @state, tx = Tx.for_test(), sizes = List.filled(5, 0)
+  draft.attempt(@clients[person], "p{person}", @keys[person], deed) catch _ { return sizes }
+  @state = draft
+
+  for owner, edit client in @clients {
+    outbox = @state.take_outbox(client)
+    sizes[owner] = outbox.text.size
+    if outbox.text.cut_text("rejoin flat p{owner} ").1 is some(rest) { @keys[owner] = rest[..32] }
+    if outbox.is_last {
+      @state.disconnect(edit tx, client)
+      client = @state.connect()
     }
   }
 
-  for client in clients { state.disconnect(edit tx, client) }
-  expect state.houses.is_empty() and state.clients.is_empty()
+  sizes
+}
+
+// Three people have started a week. Then five do as they like, and nothing may panic.
+test "whoever comes and goes, nothing is left behind" (steps: List<(Person, Deed)>) {
+  var party = Party(), tx = Tx.for_test()
+  _ = party.step(0, :start)
+  for (person, deed) in steps { _ = party.step(person, deed) }
+
+  for client in party.clients { party.state.disconnect(edit tx, client) }
+  expect party.state.houses.is_empty() and party.state.clients.is_empty()
+}
+
+type Other = Int where 1 <= it < 5
+
+// Someone does the same two things over and over, on as many connections as that takes, and with no
+// time passing. It has to stop reaching the first housemate before it could fill their outbox.
+test "nothing that's repeated can flood a housemate" (
+  has_started: Bool,
+  other: Other,
+  first: Deed,
+  second: Deed,
+) {
+  var party = Party(), total = 0
+  if has_started { _ = party.step(0, :start) }
+  deeds = [first, second].filter(deed => deed is not :sleep)
+  for round in 0..30 {
+    sent = deeds.map(deed => party.step(other, deed)[0]).sum()
+    total += sent
+    expect round < 20 or sent == 0
+  }
+
+  // There may be seven doing it.
+  expect 7 * total <= max_outbox_size
 }
 
 test "every seat gets a key of its own, and every house its own draw for seats" {

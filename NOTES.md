@@ -22,6 +22,7 @@ SPEC.md is a short brief, so these are decided for now, and the owner may want o
    - **Of what I or my stand-in wrote:** the flap at once, and its chore when it's opened. Each writer, including the eighth, also learns which chores are left on their own turn. So the second writer can always tell what the first wrote, and others may work it out by elimination.
    - **Of my pick or pointing:** my last one, once everyone's is in. One that I replaced is never shown.
 7. Nobody else can take my seat, and one housemate who wanders off can't hold up the rest for good.
+8. Nothing that the others repeat can flood me off the server, so long as my client reads 8 KB a second.
 
 ## Other rules
 - Seats are drawn by lot each week. The first writer moves one seat on each day, and counting goes in the opposite order to the first round of writing.
@@ -37,4 +38,5 @@ SPEC.md is a short brief, so these are decided for now, and the owner may want o
 - A stand-in ranks at random if you hadn't ranked, writes a random free chore under the first free flap, picks a random number, and points at your best chore. It stops when you rejoin or do anything in the house, such as `look`.
 - Between weeks, losing your connection moves you out. A house and its week are forgotten once nobody is connected to it.
 - A line may have 1,024 bytes of UTF-8, with no control characters but tabs. A housemate's bad line is just refused. Before joining, a line that isn't a command, a wrong key or five minutes of silence ends the connection.
+- Each seat may interrupt the house eight times at once, and then once a second, by talking, changing a move, joining or rejoining. Any more is refused. `look`, `start`, `skip` and a move that the game is waiting for never count.
 - A client that falls 64 KB behind, or stops reading for a minute, is disconnected.

@@ -1,5 +1,6 @@
 // One house: who is in it, and what each of them is told. Nothing here waits or uses a port.
 import random
+import rate_limit { Bucket, BucketLimit }
 import sha256
 import ./commands { Action }
 import ./game { Game, HouseSize, max_housemates, min_housemates, Move }
@@ -8,6 +9,10 @@ import ./refusal { Refusal }
 import ./stand_in
 
 const time_to_move = 2m  // After this, the others may skip a housemate who is still connected.
+
+// How often one seat may interrupt the others. Each time sends them about 1 KB at most, so seven
+// seats at once can't fill the eighth's outbox.
+const interruption_limit = BucketLimit { n: 1, per: 1s, burst: 8 }
 
 // A line or several for one connection.
 pub data Notice { client: Int, text: Text }
@@ -23,11 +28,14 @@ pub type House {
   members: List<Member> = [],
   game: Game? = none,
   asked_at: MonotonicTime,  // when the game last asked for a new move
+  // one for each seat, whoever is in it, so a new connection gains nothing
+  allowances: List<Bucket>,
   notices: List<Notice> = [],
 }
 
 pub fn House.new(name: Str, seed: Int, now: MonotonicTime) -> House {
-  House { name, rng: random.new(seed), asked_at: now }
+  allowances = List.filled(max_housemates, Bucket.full(interruption_limit, now))
+  House { name, rng: random.new(seed), asked_at: now, allowances }
 }
 
 pub fn House.is_deserted(self) -> Bool { @members.all(member => member.client is none) }
@@ -100,6 +108,21 @@ pub fn House.quit(edit self, client: Int, now: MonotonicTime) {
 fn House.move_out(edit self, seat: Int) {
   member = @members.remove(seat)
   @tell_everyone("{member.name} moves out.")
+}
+
+// True if the others would be told of this action, though it doesn't move the week on. Only those
+// can be repeated without end.
+pub fn House.is_interruption(self, client: Int, action: Action) -> Bool {
+  match action {
+    :say(_) => true
+    :play(_) => not @awaited_seats().has(@seat_of(client))
+    :look | :start | :skip(_) => false
+  }
+}
+
+pub fn House.count_interruption(edit self, client: Int, now: MonotonicTime) fails Refusal {
+  edit allowance = @allowances[@seat_of(client)]
+  if allowance.try_take(interruption_limit, now) is :wait(_) { fail Refusal.too_fast }
 }
 
 pub fn House.act(edit self, client: Int, action: Action, now: MonotonicTime) fails Refusal {

@@ -26,4 +26,5 @@ pub table Refusal | message: Str {
   no_such_seat    | "no seat is being kept for that house, name and key."
   skip_usage      | "type skip NAME, for someone that the game is waiting for."
   too_soon        | "a housemate who is still connected gets two minutes to move."
+  too_fast        | "that's too much at once. Wait a second, and type it again."
 }

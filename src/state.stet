@@ -67,6 +67,7 @@ pub fn State.join(edit self, edit tx: Tx, client: Int, house_name: Str, name: St
   empty_house = House(house_name, Random.below(1 << 62), Clock.monotonic())
   edit house = @houses.get_or_insert(house_name, empty_house)
   house.join(client, name, codec.hex(Random.bytes(16)))
+  house.count_interruption(client, Clock.monotonic())
   @clients.at_to_edit(client).house = house_name
   @deliver(edit tx, house_name)
 }
@@ -75,7 +76,11 @@ pub fn State.rejoin(edit self, edit tx: Tx, client: Int, house_name: Str, name: 
     fails Refusal {
   if @is_in_a_house(client) { fail Refusal.in_a_house }
   edit house = @houses.get_to_edit(house_name) else fail Refusal.no_such_seat
-  if house.rejoin(client, name, key) is some(replaced) {
+  previous = house.rejoin(client, name, key)
+
+  // This comes after the key's been checked, so that a stranger can't use up a seat's allowance.
+  house.count_interruption(client, Clock.monotonic())
+  if previous is some(replaced) {
     @clients.at_to_edit(replaced).house = none
     @dismiss(edit tx, replaced, "You have rejoined on another connection.")
   }
@@ -86,7 +91,10 @@ pub fn State.rejoin(edit self, edit tx: Tx, client: Int, house_name: Str, name: 
 
 pub fn State.act(edit self, edit tx: Tx, client: Int, action: Action) fails Refusal {
   house_name = copy @clients.at(client).house else fail Refusal.not_in_a_house
-  @houses.at_to_edit(house_name).act(client, action, Clock.monotonic())
+  edit house = @houses.at_to_edit(house_name)
+  now = Clock.monotonic()
+  if house.is_interruption(client, action) { house.count_interruption(client, now) }
+  house.act(client, action, now)
   @deliver(edit tx, house_name)
 }
 

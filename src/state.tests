@@ -95,6 +95,23 @@ test "nothing that's repeated can flood a housemate" (
   expect 7 * total <= max_outbox_size
 }
 
+test "seven who say all that they may at once don't cut off the eighth" {
+  var state = State {}, tx = Tx.for_test()
+  clients = List.filled_by(8, _ => state.connect())
+  for i, client in clients {
+    state.join(edit tx, client, "flat", "\u{20000}".repeat(19) + "{i}")
+  }
+
+  _ = tasks.sleep(1m)
+  _ = state.take_outbox(clients[0])
+  for client in clients[1..] {
+    for _ in 0..8 { state.attempt(client, "", "", :say) }
+    expect state.attempt(client, "", "", :say) fails :too_fast
+  }
+
+  expect not state.take_outbox(clients[0]).is_last
+}
+
 test "every seat gets a key of its own, and every house its own draw for seats" {
   var state = State {}, tx = Tx.for_test(), keys = Set<Text>(), tables = Set<Text>()
   for house in 0..100 {

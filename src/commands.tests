@@ -14,6 +14,14 @@ test "a name is one short word" {
   expect parse("join flat {name}") fails :join_usage
 }
 
+// These are the only characters that Unicode calls both letters and invisible.
+test "a name or a word has no invisible letters" {
+  filler = each("\u{115f}", "\u{1160}", "\u{3164}", "\u{ffa0}")
+  expect parse("join flat ann{filler}") fails :join_usage
+  expect parse("join flat {filler}") fails :join_usage
+  expect parse("pick red{filler} 1") fails :pick_usage
+}
+
 test "control characters and broken UTF-8 are refused" {
   expect parse("help \u{1b}[2J") fails :unprintable
   expect parse("help\rquit") fails :unprintable

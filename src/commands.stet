@@ -71,7 +71,7 @@ fn parse_move(words: [Str]) -> Move fails Refusal {
       })
     }
     ["write", ..] => fail Refusal.write_usage
-    ["pick", word, number] if word.char_list().all(c => unicode.is_letter(c)) => {
+    ["pick", word, number] if word.char_list().all(c => is_visible_letter(c)) => {
       :pick(Pick { word, number: parse_flap(number) else fail Refusal.pick_usage })
     }
     ["pick", ..] => fail Refusal.pick_usage
@@ -90,5 +90,9 @@ fn parse_flap(word: Str) -> Flap? { Flap.of(try word.parse_digits(10)) }
 
 fn is_name(word: Str) -> Bool {
   word.char_count() <= max_name_length
-    and word.char_list().all(c => unicode.is_letter(c) or c.is_digit())
+    and word.char_list().all(c => is_visible_letter(c) or c.is_digit())
+}
+
+fn is_visible_letter(c: Char) -> Bool {
+  unicode.is_letter(c) and not unicode.is_default_ignorable(c)
 }

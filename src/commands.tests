@@ -51,6 +51,12 @@ test "a pick is a word of letters and a number from 1 to 8" {
   expect parse("pick {each("3", "r2d2 3", "red", "3 red", "dark red 3")}") fails :pick_usage
 }
 
+test "a word or a name keeps the letters that were typed" {
+  expect parse("pick Weiß 1") == :act(:play(:pick(Pick { word: "weiß", number: 1 })))
+  expect parse("pick İki 1") == :act(:play(:pick(Pick { word: "iki", number: 1 })))
+  expect parse("join İstanbul İpek") == :join("istanbul", "ipek")
+}
+
 test "a number has to be on the teller" {
   number = each("0", "9", "-1", "+1", "one", "9".repeat(30))
   expect parse("pick red {number}") fails :pick_usage

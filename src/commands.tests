@@ -57,6 +57,20 @@ test "a word or a name keeps the letters that were typed" {
   expect parse("join İstanbul İpek") == :join("istanbul", "ipek")
 }
 
+// This tries every letter that has a case, and all the others up to the rarer Chinese ones.
+test "any letter is one step of a count, and makes a name that can be typed back" {
+  for code in 0..0x2_0000 {
+    c = Char.of(u32(code)) else continue
+    if not unicode.is_letter(c) or unicode.is_default_ignorable(c) { continue }
+
+    // A few are just another way to write a letter and a separate mark, which is refused.
+    if unicode.nfc("{c}").char_count() > 1 { continue }
+
+    expect parse("pick {c} 1") is :act(:play(:pick(pick))) and pick.word.char_count() == 1
+    expect parse("join flat {c}") is :join(_, name) and parse("skip {name}") == :act(:skip(name))
+  }
+}
+
 test "a number has to be on the teller" {
   number = each("0", "9", "-1", "+1", "one", "9".repeat(30))
   expect parse("pick red {number}") fails :pick_usage

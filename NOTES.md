@@ -31,7 +31,7 @@ SPEC.md is a short brief, so these are decided for now, and the owner may want o
 - A ranking, a pick or a pointing can be changed until the last one is in. A ranking then lasts all week.
 - Pointing at a chore that you ranked worse than your own, or that nobody was dealt, is refused. Everyone has to point, even with nothing to gain, since being passed over would give their ranking away.
 - Those who tie for the lowest total share the win. The house can then take in new people and start again.
-- A word is any run of letters, and a number is from 1 to 8. Any beginning of a chore's name stands for it.
+- A word is any run of letters, each one step as it was typed, so ß is one. A number is from 1 to 8. Any beginning of a chore's name stands for it.
 - House and player names have up to 20 letters or digits, and are shown in lower case. Invisible letters are refused, in words too.
 - Nobody can join in the middle of a week. Rejoining ends the seat's old connection, if it's still open.
 - The game never moves for you by itself. Once it's waiting for you, the others may skip you: at once if you're disconnected, or else after two minutes. Quitting brings in a stand-in at once.

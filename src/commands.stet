@@ -36,12 +36,13 @@ pub const help_text = """
   """
 
 pub fn parse(line: [u8]) -> Command fails Refusal {
-  typed = (line.utf8() else fail Refusal.unprintable).replace("\t", " ")
+  spaced = (line.utf8() else fail Refusal.unprintable).replace("\t", " ")
 
   // With a control character, such as CR, a player's words could pass for the server's.
-  if typed.char_list().any(c => c.is_unsafe_to_print()) { fail Refusal.unprintable }
+  if spaced.char_list().any(c => c.is_unsafe_to_print()) { fail Refusal.unprintable }
 
-  lowered = unicode.name_key(typed)
+  typed = unicode.trim(spaced)
+  lowered = without_case(typed)
   match lowered.words().list() {
     [] => :nothing
     ["help", ..] => :help
@@ -54,9 +55,15 @@ pub fn parse(line: [u8]) -> Command fails Refusal {
     ["start"] => :act(:start)
     ["skip", name] => :act(:skip(name))
     ["skip", ..] => fail Refusal.skip_usage
-    ["say", _, ..] => :act(:say((typed.trim().cut(' ').1 else fail Refusal.unknown_command).trim()))
+    ["say", _, ..] => :act(:say((typed.cut(' ').1 else fail Refusal.unknown_command).trim()))
     else => :act(:play(parse_move(lowered.replace(",", " ").words().list())))
   }
+}
+
+// Each letter has to stay one letter, since it's a step of a count. unicode.name_key would turn ß
+// into ss. Lowering takes İ to i, and folding takes ς to σ.
+fn without_case(text: Str) -> Text {
+  unicode.nfc(unicode.fold_simple(unicode.lower_simple(unicode.nfc(text))))
 }
 
 fn parse_move(words: [Str]) -> Move fails Refusal {

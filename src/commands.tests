@@ -8,6 +8,11 @@ test "a name is the same however its accents were typed" {
   expect parse("join flat Zoe\u{308}") == :join("flat", "zo\u{eb}")
 }
 
+test "a name is the same in capitals" {
+  expect parse("join flat ΝΊΚΟΣ") == parse("join flat Νίκος")
+  expect parse("join flat İPEK") == parse("join flat ipek")
+}
+
 test "a name is one short word" {
   expect parse("join flat {"a".repeat(20)}") is :join(_, _)
   name = each("", "ann lee", "ann:", "a".repeat(21))
@@ -79,4 +84,5 @@ test "a number has to be on the teller" {
 
 test "a message keeps its case and commas" {
   expect parse(" SAY  Bob, take my bins ") == :act(:say("Bob, take my bins"))
+  expect parse("\u{a0} say hi") == :act(:say("hi"))
 }

@@ -195,6 +195,20 @@ test "a connected housemate gets two minutes, and can take over again" with scen
   })
 }
 
+test "answering the prompt that you were skipped at takes your seat back" with scenarios {
+  with_server(() => {
+    _ = start_week()
+    for name in ["ann", "bob"] { _ = send(name, "rank b c d i l s t v\n") }
+    wait(2m)
+    expect send("ann", "skip cat\n").contains("=== Monday ===")
+
+    // It's too late for that move, but the week now waits for cat.
+    expect send("cat", "rank v t s l i d c b\n").contains("Sorry, this isn't the time")
+    _ = play_on(["ann", "bob"])
+    expect send("ann", "look\n").ends_with("Waiting for cat.\n")
+  })
+}
+
 test "only a new move to make restarts the two minutes" with scenarios {
   with_server(() => {
     rejoin = start_week()

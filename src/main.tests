@@ -209,6 +209,35 @@ test "answering the prompt that you were skipped at takes your seat back" with s
   })
 }
 
+test "whatever a skipped housemate types, their stand-in stops" with scenarios {
+  line = each(
+    "look",
+    "say hi",
+    "rank b c d i l s t v",
+    "write bins 1",
+    "pick red 1",
+    "point bins",
+    "start",
+    "skip nobody",
+    "join flat cat",
+    "help",
+    "",
+    "hlep",
+    "\u{1b}[A",
+    "x".repeat(2000),
+  )
+  with_server(() => {
+    _ = start_week()
+    wait(2m)
+    expect send("ann", "skip cat\n").contains("A stand-in plays for cat")
+    _ = send("cat", "{line}\n")
+    expect receive("ann").count("cat is back.\n") == 1
+
+    _ = play_on(["ann", "bob"])
+    expect send("ann", "look\n").ends_with("Waiting for cat.\n")
+  })
+}
+
 test "only a new move to make restarts the two minutes" with scenarios {
   with_server(() => {
     rejoin = start_week()

@@ -35,7 +35,7 @@ SPEC.md is a short brief, so these are decided for now, and the owner may want o
 - House and player names have up to 20 letters or digits, and are shown in lower case. Invisible letters are refused, in words too.
 - Nobody can join in the middle of a week. Rejoining ends the seat's old connection, if it's still open.
 - The game never moves for you by itself. Once it's waiting for you, the others may skip you: at once if you're disconnected, or else after two minutes. Quitting brings in a stand-in at once.
-- A stand-in ranks at random if you hadn't ranked, writes a random free chore under the first free flap, picks a random number, and points at your best chore. It stops when you rejoin or do anything in the house, such as `look`.
+- A stand-in ranks at random if you hadn't ranked, writes a random free chore under the first free flap, picks a random number, and points at your best chore. It stops when you rejoin or type any line, even one that's refused.
 - Between weeks, losing your connection moves you out. A house and its week are forgotten once nobody is connected to it.
 - A line may have 1,024 bytes of UTF-8, with no control characters but tabs. A housemate's bad line is just refused. Before joining, a line that isn't a command, a wrong key or five minutes of silence ends the connection.
 - Each seat may interrupt the house eight times at once, and then once a second, by talking, changing a move, joining or rejoining. Any more is refused. `look`, `start`, `skip` and a move that the game is waiting for never count.

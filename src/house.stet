@@ -110,6 +110,14 @@ fn House.move_out(edit self, seat: Int) {
   @tell_everyone("{member.name} moves out.")
 }
 
+// Someone who types anything is at the table, and needs no stand-in.
+pub fn House.hear_from(edit self, client: Int) {
+  seat = @seat_of(client)
+  if replace(edit @members[seat].has_stand_in, false) {
+    @tell_everyone("{@members[seat].name} is back.")
+  }
+}
+
 // True if the others would be told of this action, though it doesn't move the week on. Only those
 // can be repeated without end.
 pub fn House.is_interruption(self, client: Int, action: Action) -> Bool {
@@ -132,10 +140,6 @@ pub fn House.act(edit self, client: Int, action: Action, now: MonotonicTime) fai
   }
 
   seat = @seat_of(client)
-  if replace(edit @members[seat].has_stand_in, false) {
-    @tell_everyone("{@members[seat].name} is back.")
-  }
-
   match action {
     :look => @tell(seat, @outlook(seat))
     :say(message) => @tell_everyone("<{@members[seat].name}> {message}")

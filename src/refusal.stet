@@ -1,4 +1,5 @@
-// Why a line was refused. The player gets "Sorry, " and the message, and nothing changes.
+// Why a line was refused. The player gets "Sorry, " and the message, and the line isn't carried
+// out.
 pub table Refusal | message: Str {
   unknown_command | "that isn't a command. Type help to see them."
   too_long        | "that line is too long."

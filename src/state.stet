@@ -89,6 +89,12 @@ pub fn State.rejoin(edit self, edit tx: Tx, client: Int, house_name: Str, name: 
   @deliver(edit tx, house_name)
 }
 
+pub fn State.hear_from(edit self, edit tx: Tx, client: Int) {
+  house_name = copy @clients.at(client).house else return
+  @houses.at_to_edit(house_name).hear_from(client)
+  @deliver(edit tx, house_name)
+}
+
 pub fn State.act(edit self, edit tx: Tx, client: Int, action: Action) fails Refusal {
   house_name = copy @clients.at(client).house else fail Refusal.not_in_a_house
   edit house = @houses.at_to_edit(house_name)

@@ -14,6 +14,7 @@ const guesses = [
 
 fn State.attempt(edit self, client: Int, name: Str, key: Str, deed: Deed) fails Refusal {
   var tx = Tx.for_test()
+  if deed is not :drop | :sleep { @hear_from(edit tx, client) }
   match deed {
     :join => @join(edit tx, client, "flat", name)
     :rejoin => @rejoin(edit tx, client, "flat", name, key)

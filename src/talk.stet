@@ -73,6 +73,8 @@ fn next_line(edit connection: listener.Connection, client: Int) -> List<u8>? {
 fn refuse(client: Int, refusal: Refusal, is_housemate: Bool) {
   is_last = not is_housemate and refusal is :unknown_command | :unprintable | :no_such_seat
   shared_state.change(Shared, (state, tx) => {
+    // The refusal undid all that run_command did, but the client was still heard from.
+    state.hear_from(edit tx, client)
     state.tell(edit tx, client, "Sorry, {refusal.message}")
     if is_last {
       state.dismiss(edit tx, client, "Connect again, and begin with join or rejoin.")
@@ -81,6 +83,7 @@ fn refuse(client: Int, refusal: Refusal, is_housemate: Bool) {
 }
 
 fn run_command(edit state: State, edit tx: Tx, client: Int, command: Command) fails Refusal {
+  state.hear_from(edit tx, client)
   match command {
     :nothing => {}
     :help => state.tell(edit tx, client, commands.help_text)

@@ -98,6 +98,9 @@ pub fn House.disconnect(edit self, client: Int) {
 }
 
 pub fn House.quit(edit self, client: Int, now: MonotonicTime) {
+  // You can only give up your own seat.
+  claim before House.hand_to_stand_in(_, handed, _) { (old @members).get(handed)?.client == client }
+
   seat = @seat_of(client)
   if @game is none { return @move_out(seat) }
   @members[seat].client = none
@@ -139,6 +142,9 @@ pub fn House.act(edit self, client: Int, action: Action, now: MonotonicTime) fai
     house.members.get(mover) is some(member) and (member.client == client or member.has_stand_in)
   }
 
+  // The move that you type is never made for anyone else.
+  claim before House.play(house, mover, _, _) { house.members.get(mover)?.client == client }
+
   seat = @seat_of(client)
   match action {
     :look => @tell(seat, @outlook(seat))
@@ -178,6 +184,12 @@ fn House.skip(edit self, name: Str, now: MonotonicTime) fails Refusal {
 }
 
 fn House.hand_to_stand_in(edit self, seat: Int, now: MonotonicTime) {
+  // Nobody else gets a stand-in.
+  claim before House.play_stand_ins(house) {
+    house.members.size == (old @members).size
+      and every other, was in old @members { other == seat or house.members[other] == was }
+  }
+
   @members[seat].has_stand_in = true
   if @play_stand_ins() { @prompt_awaited(now) }
 }

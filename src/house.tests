@@ -141,6 +141,14 @@ fn Twins.move_in_secret(edit self, finals: [List<Move>]) {
   }
 }
 
+fn Twins.rank(edit self) {
+  @move_in_secret(List.filled_by(@game(0).size, seat => {
+    first = @any_ranking()
+    second = if seat == @watcher { copy first } else { @any_ranking() }
+    [Move.rank(first), Move.rank(second)]
+  }))
+}
+
 fn Twins.teller(self, world: Int) -> Teller {
   match @game(world).phase {
     :writing(teller) | :picking(teller, _) => teller
@@ -148,13 +156,13 @@ fn Twins.teller(self, world: Int) -> Teller {
   }
 }
 
-// If two flaps will stay closed, then two of the others in a row trade chores in the second house.
-fn Twins.write(edit self) {
+// With `is_trading`, two of the others in a row trade chores in the second house.
+fn Twins.write(edit self, is_trading: Bool) {
   game = copy @game(0)
   turns = List
     .filled_by(7, turn => turn)
     .filter(turn => game.writer(turn) != @watcher and game.writer(turn + 1) != @watcher)
-  traded = if game.size <= 6 { @rng.choice(turns) } else { none }
+  traded = if is_trading { @rng.choice(turns) } else { none }
   for turn in 0..7 {
     seat = game.writer(turn)
 
@@ -195,14 +203,9 @@ test "other people's secrets change nothing that you're told all week" (
   seed: Int,
 ) {
   var twins = Twins(size, seed)
-  twins.move_in_secret(List.filled_by(size, seat => {
-    first = twins.any_ranking()
-    second = if seat == twins.watcher { copy first } else { twins.any_ranking() }
-    [Move.rank(first), Move.rank(second)]
-  }))
-
+  twins.rank()
   for _ in 0..7 {
-    twins.write()
+    twins.write(is_trading: size <= 6)  // Both traded flaps have to stay closed.
     twins.move_in_secret(twins.final_picks().map(pick => List.filled(2, Move.pick(pick))))
     twins.move_in_secret(
       List.filled_by(size, seat => List.filled(2, Move.point(twins.any_wish(seat, [0, 1]))))
@@ -210,6 +213,24 @@ test "other people's secrets change nothing that you're told all week" (
   }
 
   expect twins.houses.all(house => house.game is none)
+}
+
+// In a house of seven or eight, the deal then opens a traded flap.
+test "what others wrote changes nothing that you're told before the deal" (
+  size: HouseSize,
+  seed: Int,
+) {
+  var twins = Twins(size, seed)
+  twins.rank()
+  twins.write(is_trading: true)
+  expect twins.teller(0) != twins.teller(1)
+
+  // One pick is held back, so that the watcher's probes can't bring on the deal.
+  for seat in 0..size {
+    if seat != (twins.watcher + 1) % size {
+      twins.play(seat, List.filled(2, Move.pick(twins.any_pick())))
+    }
+  }
 }
 
 // The others are cut off, quit or just fall silent, each at its own point in the week.

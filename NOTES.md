@@ -9,6 +9,11 @@ SPEC.md is a short brief, so these are decided for now, and the owner may want o
 - **Which chores?** A fixed list of eight, one for each flap. With fewer than eight housemates, some flaps stay closed, and nobody does those chores that day.
 - **Should a writer see which chores are left?** Yes, though it gives away some of what the others wrote (rule 6). No chore may be written twice, so the refusals would tell them anyway.
 - **Should a stand-in point for me?** Yes, at my best chore, so that being away doesn't cost me a swap. That shows the house my favorite of those dealt, which I might have hidden by keeping my own.
+- **Should a week outlast everyone being cut off?** It doesn't, so housemates who share a router can lose their week to one outage. Keeping it for some minutes would need a limit on how many empty houses are kept.
+- **Should a house be private?** It isn't. Between weeks, a stranger who guesses its name can join, fill it or start the week, and nobody can be put out. It could have a password.
+- **Should names and words allow separate marks?** They don't, which refuses most Hindi and Thai ones, such as राम. Allowing them means deciding what one step of a count is in those scripts.
+- **Should names that look alike be refused?** They aren't, so "ann" with a Cyrillic а can join and talk beside ann. Refusing mixed scripts would stop most of that.
+- **Should `look` and `rejoin` repeat the deal?** They show your own chore and those that you'd rather have, but not who holds them. So if you missed the deal, you have to ask.
 - **Do those who miss a circle point again?** No. Everyone points once a day.
 
 ## What must always hold

@@ -29,7 +29,7 @@ Each count goes on from where the last one ended. So the first to be counted can
     cat counts round 1 2 3 4 5 6 7 8: R-E-D and 1 more opens flap 4.
         "A pressing matter awaits you." cat gets ironing.
 
-The lowest total misery on Sunday night wins. At any time you can `say` something to strike a deal, `look` at where things stand, get `help` or `quit`. If you're cut off, connect again and paste the `rejoin` line that you were given. If someone else wanders off, `skip bob` has a stand-in play for them.
+The lowest total misery on Sunday night wins. At any time you can `say` something to strike a deal, `look` at where things stand, get `help` or `quit`. If you're cut off, connect again and paste the `rejoin` line that you were given, which works so long as somebody is still connected to your house. If someone else wanders off, `skip bob` has a stand-in play for them until they type something.
 
 ## What's secret
 The others see each time that you move. Beyond that, they're only shown this:
@@ -42,7 +42,7 @@ The others see each time that you move. Beyond that, they're only shown this:
 
 ## What's proved
 These hold for every game and every move (src/teller.stet, swaps.stet, game.stet and rulebook.stet):
-- A move is accepted exactly if it's in the right phase and turn and within the rules, and a refused one changes nothing. Your last ranking, pick or pointing is the one that counts, and only for your seat.
+- The game accepts a move exactly if it's in the right phase and turn and within the rules, and a refused one leaves the game as it was. Your last ranking, pick or pointing is the one that counts, and only for your seat. The server may ask you to wait a second before you change one.
 - The flap that opens is the one that you'd reach by stepping round the starting fold, once for each letter and then by the number. Nothing else affects it. The day's first count starts from a fresh fold, and each later one from the fold that the last one left.
 - You're dealt the chore that's written under the flap that your own pick opened, and no chore is dealt to two people. After the swaps, each chore that was dealt still has exactly one owner.
 - No swap leaves you with a chore that you ranked worse than the one that you were dealt.
@@ -57,14 +57,16 @@ Secrecy (src/secrecy.stet, house.stet and stand_in.stet):
 
 Seats (src/house.stet):
 - Rejoining takes a seat only with that seat's name and key, and joining never takes one or happens in the middle of a week.
-- What you type can only make a move for your own seat, or for one that has a stand-in. A skip only works on someone who is awaited, and who is cut off or has had two minutes by the house's timer.
-- This stops at one house. Finding your house, making keys, and when the timer restarts are only tested.
+- The move that you type is only made for your own seat. Any others that follow are for seats that have a stand-in.
+- Quitting or a skip only gives that one seat a stand-in. A skip only works on someone who is awaited, and who is cut off or has had two minutes by the house's timer.
+- This stops at one house. Finding your house, making keys, when the timer restarts and when a stand-in stops are only tested.
 
 ## What's only tested
-- That what you type reaches the rules as your move, and that the text truly says what came of it.
-- That each text goes to the right connection. src/house.tests plays whole weeks twice, with different secrets, and compares all that one housemate is told, including refusals, `look`, rejoining and stand-ins' moves. It only varies the hidden chores in houses of up to six.
+- That what you type reaches the rules as your move, with your word's letters as you typed them, and that the text truly says what came of it.
+- That each text goes to the right connection. src/house.tests plays whole weeks twice, with different secrets, and compares all that one housemate is told, including refusals, `look`, rejoining and stand-ins' moves. In houses of seven or eight, it only varies the hidden chores until the first deal.
 - That a skip is accepted when it's due, so that one housemate can finish a week that the others have left.
 - That keys, seats, and a stand-in's ranking, chore and number are drawn at random, and that a stand-in points at your best chore.
+- That nobody can flood you off the server by talking, changing a move or reconnecting.
 - Players who act at the same moment, and slow or rude clients.
 
 test/play.py plays whole weeks in 51 houses at once on the built server, and checks the rules from the players' side.

@@ -28,7 +28,7 @@ pub type House {
   members: List<Member> = [],
   game: Game? = none,
   asked_at: MonotonicTime,  // when the game last asked for a new move
-  // one for each seat, whoever is in it, so a new connection gains nothing
+  // Each seat has one, whoever is in it, so a new connection gains nothing.
   allowances: List<Bucket>,
   notices: List<Notice> = [],
 }
@@ -195,6 +195,8 @@ fn House.hand_to_stand_in(edit self, seat: Int, now: MonotonicTime) {
 }
 
 fn House.play(edit self, seat: Int, move: Move, now: MonotonicTime) fails Refusal {
+  claim if succeeds { House.make_move(_, seat, move) returned _ }
+
   has_moved_on = @make_move(seat, move)
   if @play_stand_ins() or has_moved_on { @prompt_awaited(now) }
 }

@@ -8,7 +8,8 @@ import ./narration { look_alike, View }
 import ./refusal { Refusal }
 import ./stand_in
 
-const time_to_move = 2m  // After this, the others may skip a housemate who is still connected.
+const time_to_move = 2m     // After this, the others may skip a housemate who is still connected.
+const time_to_return = 10m  // An empty house keeps its week for this long.
 
 // How often one seat may interrupt the others. Each time sends them about 1 KB at most, so seven
 // seats at once can't fill the eighth's outbox.
@@ -28,6 +29,7 @@ pub type House {
   members: List<Member> = [],
   game: Game? = none,
   asked_at: MonotonicTime,  // when the game last asked for a new move
+  left_at: MonotonicTime,   // when a connection last left a week that was under way
   // Each seat has one, whoever is in it, so a new connection gains nothing.
   allowances: List<Bucket>,
   notices: List<Notice> = [],
@@ -35,10 +37,15 @@ pub type House {
 
 pub fn House.new(name: Str, seed: Int, now: MonotonicTime) -> House {
   allowances = List.filled(max_housemates, Bucket.full(interruption_limit, now))
-  House { name, rng: random.new(seed), asked_at: now, allowances }
+  House { name, rng: random.new(seed), asked_at: now, left_at: now, allowances }
 }
 
 pub fn House.is_deserted(self) -> Bool { @members.all(member => member.client is none) }
+
+// True if nobody is connected, and there's no week that they may still come back to.
+pub fn House.is_abandoned(self, now: MonotonicTime) -> Bool {
+  @is_deserted() and (@game is none or now - @left_at >= time_to_return)
+}
 
 // Returns what has been said since the last call, for the caller to deliver.
 pub fn House.take_notices(edit self) -> List<Notice> { replace(edit @notices, []) }
@@ -88,10 +95,11 @@ pub fn House.rejoin(edit self, client: Int, name: Str, key: Str) -> Int? fails R
   replaced
 }
 
-pub fn House.disconnect(edit self, client: Int) {
+pub fn House.disconnect(edit self, client: Int, now: MonotonicTime) {
   seat = @seat_of(client)
   if @game is none { return @move_out(seat) }
   @members[seat].client = none
+  @left_at = now
   @tell_everyone(
     "{@members[seat].name} has lost their connection. Wait for them to rejoin, or skip them."
   )
@@ -104,6 +112,7 @@ pub fn House.quit(edit self, client: Int, now: MonotonicTime) {
   seat = @seat_of(client)
   if @game is none { return @move_out(seat) }
   @members[seat].client = none
+  @left_at = now
   @tell_everyone("{@members[seat].name} walks out, and a stand-in takes over.")
   @hand_to_stand_in(seat, now)
 }

@@ -90,7 +90,7 @@ fn Twins.play(edit self, seat: Int, moves: [Move]) {
 // The seat is cut off and skipped, and comes back once its stand-in has moved.
 fn Twins.step_out(edit self, seat: Int) {
   for edit house in @houses {
-    house.disconnect(house.client_at(seat))
+    house.disconnect(house.client_at(seat), @now)
     house.act(house.client_at(@watcher), :skip(house.members[seat].name), @now)
     house.come_back(seat)
   }
@@ -254,7 +254,7 @@ test "one housemate can finish the week, whenever the others wander off" (
     } else if client != 0 and rng.below(20) == 0 {
       away.add(client)
       match rng.below(3) {
-        0 => house.disconnect(client)
+        0 => house.disconnect(client, now)
         1 => house.quit(client, now)
         else => {}
       }

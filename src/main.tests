@@ -14,13 +14,21 @@ fn send(connection: Str, text: Str) -> Text {
 
 fn receive(connection: Str) -> Text { send(connection, "") }
 
-// Each name gets a connection of that name, with nothing left to read on it.
-fn move_in(house: Str, names: [Str]) {
-  for name in names {
-    expect send(name, "join {house} {name}\n").contains("{name} moves into")
-  }
+// Each name gets a connection of that name, with nothing left to read on it. Returns the lines that
+// let them back in.
+fn move_in(house: Str, names: [Str]) -> ignorable List<Text> {
+  rejoins = names.map(name => {
+    welcome = send(name, "join {house} {name}\n")
+    expect welcome.contains("{name} moves into")
+    rejoin_line(welcome)
+  })
 
   for name in names { _ = receive(name) }
+  rejoins
+}
+
+fn rejoin_line(welcome: Str) -> Text {
+  "{(welcome.cut_text("type: ").1 else panic("there's no key")).lines()[0]}\n"
 }
 
 test "housemates see each other come and go, and other houses don't" with scenarios {
@@ -133,7 +141,7 @@ fn start_week() -> Text {
   expect not receive("ann").contains("rejoin")
   _ = send("ann", "start\n")
   for name in ["bob", "cat"] { _ = receive(name) }
-  "{(welcome.cut_text("type: ").1 else panic("there's no key")).lines()[0]}\n"
+  rejoin_line(welcome)
 }
 
 test "a seat and its ranking are kept for whoever has the key" with scenarios {
@@ -269,13 +277,95 @@ test "a key only opens the seat that it was given for" with scenarios {
   })
 }
 
-test "a house is forgotten once nobody is connected to it" with scenarios {
+const trio: List<Str> = ["ann", "bob", "cat"]
+
+fn cut_off(names: [Str]) {
+  for name in names { close(name) }
+  wait(1s)
+}
+
+test "between weeks, a house is forgotten once nobody is connected to it" with scenarios {
+  with_server(() => {
+    rejoins = move_in("flat", trio)
+    cut_off(trio)
+    expect send("cat", rejoins[2]).contains("no seat is being kept")
+    expect send("dan", "join flat dan\n").contains("Housemates: dan.")
+  })
+}
+
+test "an empty house is kept for ten minutes, whoever knocks" with scenarios {
+  is_join_first = each(false, true)
+  with_server(() => {
+    rejoins = move_in("flat", trio)
+    _ = send("ann", "start\n")
+    cut_off(trio)
+    wait(9m)
+    expect send("thief", "rejoin flat ann {"0".repeat(32)}\n").contains("no seat is being kept")
+    expect send("dan", "join flat dan\n").ends_with("that house is in the middle of a week.\n")
+
+    wait(2m)
+    if not is_join_first {
+      expect send("ann", rejoins[0]).contains("no seat is being kept")
+    }
+
+    expect send("dan", "join flat ann\n").contains("Housemates: ann.\n")
+    expect send("old ann", rejoins[0]).contains("no seat is being kept")
+  })
+}
+
+test "the ten minutes start afresh each time that the house empties" with scenarios {
   with_server(() => {
     rejoin = start_week()
-    for name in ["ann", "bob", "cat"] { close(name) }
-    wait(1s)
+    cut_off(trio)
+    for _ in 0..3 {
+      wait(595s)
+      expect send("cat", rejoin).contains("cat is back.")
+      cut_off(["cat"])
+    }
+
+    wait(10m)
     expect send("cat", rejoin).contains("no seat is being kept")
+  })
+}
+
+test "a house is kept for the one who was cut off, after the others quit" with scenarios {
+  with_server(() => {
+    rejoins = move_in("flat", trio)
+    _ = send("ann", "start\n")
+    cut_off(["ann"])
+    wait(6m)  // The ten minutes only begin with the last quit.
+    for name in ["bob", "cat"] { _ = send(name, "quit\n") }
+    wait(5m)
+    expect send("ann", rejoins[0]).contains("Waiting for ann.\nThe chores: ")
+    expect play_on(["ann"])[0].count("Everyone points!") == 7
+  })
+}
+
+test "a house whose stand-ins finish the week is forgotten at once" with scenarios {
+  with_server(() => {
+    rejoin = start_week()
+    for name in trio { expect send(name, "quit\n").ends_with("Goodbye.\n") }
+    expect send("cat again", rejoin).contains("no seat is being kept")
     expect send("dan", "join flat dan\n").contains("Housemates: dan.")
+  })
+}
+
+test "when all come back at once, beside strangers, each gets just their own seat" with scenarios {
+  with_server(() => {
+    rejoins = move_in("flat", trio)
+    _ = send("ann", "start\n")
+    cut_off(trio)
+    lines = rejoins + ["join flat ann\n", rejoins[1].replace("flat bob", "flat ann")]
+    replies = simulate(only: [], () => tasks.map_index(5, i => send("new{i}", lines[i])))
+    for i, name in trio {
+      expect replies[i].contains("{name} is back.\nThe chores are being")
+    }
+
+    expect replies[3].ends_with("in the middle of a week.\n")
+    expect replies[4].contains("no seat is being kept")
+
+    wait(11m)
+    expect send("dan", "join flat dan\n").ends_with("in the middle of a week.\n")
   })
 }
 

@@ -1,7 +1,7 @@
 // The state that all connections share: the houses, and what each client has yet to be sent. A
 // change runs on a draft, so if it's refused or panics, the state stays as it was.
 import codec
-import shared_state { SharedState, Table, Tx, Visitor }
+import shared_state { KeyQueue, SharedState, Table, Tx, Visitor }
 import tasks
 import ./commands { Action }
 import ./house { House }
@@ -17,16 +17,17 @@ pub data Outbox { text: Text = "", is_last: Bool = false }
 
 data Client { house: Text? = none, outbox: Outbox = Outbox {} }
 
-// A house only lasts while a client is in it, so the listener's limit on connections bounds both
-// tables.
+// The listener's limit on connections bounds the clients, and the houses that they're in.
 pub type State {
   houses: Table<Text, House> = Table(),
+  empty_houses: KeyQueue<Text> = KeyQueue(),  // in the order that they emptied
   clients: Table<Int, Client> = Table(),
   next_client: Int = 0,
 }
 
 fn State.visit_tables(edit self, edit visitor: Visitor) {
   @houses.visit(edit visitor)
+  @empty_houses.visit(edit visitor)
   @clients.visit(edit visitor)
 }
 
@@ -44,7 +45,7 @@ pub fn State.connect(edit self) -> Int {
 }
 
 pub fn State.disconnect(edit self, edit tx: Tx, client: Int) {
-  @leave_house(edit tx, client, house => house.disconnect(client))
+  @leave_house(edit tx, client, house => house.disconnect(client, Clock.monotonic()))
   @clients.remove(client)
 }
 
@@ -57,15 +58,31 @@ fn State.leave_house(edit self, edit tx: Tx, client: Int, leave: fn(edit House))
   house_name = @clients.at_to_edit(client).house.take() else return
   leave(edit @houses.at_to_edit(house_name))
   @deliver(edit tx, house_name)
-  if @houses.at(house_name).is_deserted() { @houses.remove(house_name) }
+  if @houses.at(house_name).is_abandoned(Clock.monotonic()) {
+    @houses.remove(house_name)
+  } else if @houses.at(house_name).is_deserted() {
+    @empty_houses.push_back(house_name)
+  }
+
+  @forget_old_houses()
+}
+
+// There's no timer, so this has to come before looking up a house that a client has named.
+fn State.forget_old_houses(edit self) {
+  now = Clock.monotonic()
+  while @empty_houses.first() is some(oldest) and @houses.at(oldest).is_abandoned(now) {
+    @empty_houses.remove(oldest)
+    @houses.remove(oldest)
+  }
 }
 
 pub fn State.is_in_a_house(self, client: Int) -> Bool { @clients.at(client).house is not none }
 
 pub fn State.join(edit self, edit tx: Tx, client: Int, house_name: Str, name: Str) fails Refusal {
   if @is_in_a_house(client) { fail Refusal.in_a_house }
-  empty_house = House(house_name, Random.below(1 << 62), Clock.monotonic())
-  edit house = @houses.get_or_insert(house_name, empty_house)
+  @forget_old_houses()
+  new_house = House(house_name, Random.below(1 << 62), Clock.monotonic())
+  edit house = @houses.get_or_insert(house_name, new_house)
   house.join(client, name, codec.hex(Random.bytes(16)))
   house.count_interruption(client, Clock.monotonic())
   @clients.at_to_edit(client).house = house_name
@@ -75,6 +92,7 @@ pub fn State.join(edit self, edit tx: Tx, client: Int, house_name: Str, name: St
 pub fn State.rejoin(edit self, edit tx: Tx, client: Int, house_name: Str, name: Str, key: Str)
     fails Refusal {
   if @is_in_a_house(client) { fail Refusal.in_a_house }
+  @forget_old_houses()
   edit house = @houses.get_to_edit(house_name) else fail Refusal.no_such_seat
   previous = house.rejoin(client, name, key)
 
@@ -85,6 +103,7 @@ pub fn State.rejoin(edit self, edit tx: Tx, client: Int, house_name: Str, name: 
     @dismiss(edit tx, replaced, "You have rejoined on another connection.")
   }
 
+  @empty_houses.remove(house_name)
   @clients.at_to_edit(client).house = house_name
   @deliver(edit tx, house_name)
 }

@@ -70,7 +70,11 @@ test "whoever comes and goes, nothing is left behind" (steps: List<(Person, Deed
   for (person, deed) in steps { _ = party.step(person, deed) }
 
   for client in party.clients { party.state.disconnect(edit tx, client) }
-  expect party.state.houses.is_empty() and party.state.clients.is_empty()
+  expect party.state.clients.is_empty()
+
+  _ = tasks.sleep(10m)
+  party.state.forget_old_houses()
+  expect party.state.houses.is_empty() and party.state.empty_houses.is_empty()
 }
 
 type Other = Int where 1 <= it < 5

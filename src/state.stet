@@ -8,6 +8,7 @@ import ./house { House }
 import ./refusal { Refusal }
 
 pub const max_outbox_size = 64 << 10  // A client that falls further behind is disconnected.
+const max_empty_houses = 1000
 const output_added = tasks.Notify.new()
 
 pub shared port Shared = SharedState<State>
@@ -23,6 +24,7 @@ pub type State {
   empty_houses: KeyQueue<Text> = KeyQueue(),  // in the order that they emptied
   clients: Table<Int, Client> = Table(),
   next_client: Int = 0,
+  max_empty_houses: Int = max_empty_houses,  // Tests lower this.
 }
 
 fn State.visit_tables(edit self, edit visitor: Visitor) {
@@ -70,7 +72,11 @@ fn State.leave_house(edit self, edit tx: Tx, client: Int, leave: fn(edit House))
 // There's no timer, so this has to come before looking up a house that a client has named.
 fn State.forget_old_houses(edit self) {
   now = Clock.monotonic()
-  while @empty_houses.first() is some(oldest) and @houses.at(oldest).is_abandoned(now) {
+  while @empty_houses.first() is some(oldest) {
+    if @empty_houses.size() <= @max_empty_houses and not @houses.at(oldest).is_abandoned(now) {
+      return
+    }
+
     @empty_houses.remove(oldest)
     @houses.remove(oldest)
   }

@@ -133,6 +133,126 @@ test "every seat gets a key of its own, and every house its own draw for seats" 
   expect keys.size == 300 and tables.size == 6
 }
 
+// Three people start a week in a new house. Returns their clients and their keys.
+fn State.start_week(edit self, house: Str) -> List<(Int, Text)> fails Refusal {
+  var tx = Tx.for_test(), seats = List<(Int, Text)>()
+  for person in 0..3 {
+    client = @connect()
+    @join(edit tx, client, house, "p{person}")
+    seats.push((client, Text(@take_outbox(client).text.lines()[0].last_bytes(32))))
+  }
+
+  @act(edit tx, seats[0].0, :start)
+  seats
+}
+
+test "of 1,001 empty houses, only the first to empty is forgotten" {
+  var state = State {}, tx = Tx.for_test(), keys = List<Text>()
+  lived_in = state.start_week("lived")
+  for (client, _) in lived_in[1..] { state.disconnect(edit tx, client) }
+  for house in 0..1001 {
+    seats = state.start_week("h{house}")
+    for (client, _) in seats { state.disconnect(edit tx, client) }
+    keys.push(seats[0].1)
+  }
+
+  expect state.houses.size() == 1 + 1000
+  expect state.rejoin(edit tx, state.connect(), "h0", "p0", keys[0]) fails :no_such_seat
+  for house in [1, 1000] {
+    state.rejoin(edit tx, state.connect(), "h{house}", "p0", keys[house])
+  }
+
+  state.rejoin(edit tx, state.connect(), "lived", "p1", lived_in[1].1)
+}
+
+type Address = Int where 0 <= it < 4
+type Resident = Int where 0 <= it < 3
+
+type Visit =
+  | cut_off(Address, Resident)
+  | outage(Address)
+  | rejoin(Address, Resident)
+  | wrong_key(Address, Resident)
+  | join(Address)
+  | sleep_5m
+  | sleep_1ms_short_of_5m
+
+// What the ticket says of one house. Its week never ends, since nobody moves.
+data ModelHouse { keys: List<Text>, clients: List<Int?>, emptied_at: MonotonicTime }
+
+// A state beside a plain model of it, with room for two empty houses. `empty` is oldest first.
+type Street { state: State, houses: Map<Int, ModelHouse> = Map(), empty: List<Int> = [] }
+
+fn Street.join(edit self, address: Int) {
+  var draft = copy @state
+  seats = draft.start_week("h{address}") catch refusal {
+    expect refusal == :under_way and @is_kept(address)
+    return
+  }
+
+  expect not @is_kept(address)
+  @state = draft
+  @empty.retain(each => each != address)
+  @houses[address] = ModelHouse {
+    keys: seats.map(seat => seat.1),
+    clients: seats.map(seat => some(seat.0)),
+    emptied_at: Clock.monotonic(),
+  }
+}
+
+fn Street.is_kept(self, address: Int) -> Bool {
+  house = @houses.get(address) else return false
+  house.clients.any(client => client is not none)
+    or (@empty.has(address) and Clock.monotonic() - house.emptied_at < 10m)
+}
+
+fn Street.cut_off(edit self, address: Int, resident: Int) {
+  var tx = Tx.for_test()
+  edit house = @houses.get(address) else panic("it was built")
+  @state.disconnect(edit tx, house.clients[resident].take() else return)
+  if house.clients.any(client => client is not none) { return }
+  house.emptied_at = Clock.monotonic()
+  @empty.push(address)
+  if @empty.size > 2 { _ = @empty.remove(0) }
+}
+
+// The key that's typed is `owner`'s.
+fn Street.rejoin(edit self, address: Int, resident: Int, owner: Int) {
+  var draft = copy @state, tx = Tx.for_test()
+  should_work = owner == resident and @is_kept(address)
+  edit house = @houses.get(address) else panic("it was built")
+  client = draft.connect()
+  draft.rejoin(edit tx, client, "h{address}", "p{resident}", house.keys[owner]) catch refusal {
+    expect refusal == if should_work { :too_fast } else { :no_such_seat }
+    return
+  }
+
+  expect should_work
+  @state = draft
+  house.clients[resident] = client
+  @empty.retain(each => each != address)
+}
+
+test "houses are kept and forgotten as a plain model says" (visits: List<Visit>) {
+  var street = Street { state: State { max_empty_houses: 2 } }
+  for address in 0..4 { street.join(address) }
+  for visit in visits {
+    match visit {
+      :cut_off(address, resident) => street.cut_off(address, resident)
+      :outage(address) => for resident in 0..3 { street.cut_off(address, resident) }
+      :rejoin(address, resident) => street.rejoin(address, resident, resident)
+      :wrong_key(address, resident) => street.rejoin(address, resident, (resident + 1) % 3)
+      :join(address) => street.join(address)
+      :sleep_5m => _ = tasks.sleep(5m)
+      :sleep_1ms_short_of_5m => _ = tasks.sleep(5m - 1ms)
+    }
+
+    expect street.state.empty_houses.size() <= 2
+  }
+
+  for address in 0..4 { street.rejoin(address, 0, 0) }
+}
+
 test "a client that stops reading is cut off, and its outbox stops growing" {
   var state = State {}, tx = Tx.for_test()
   client = state.connect()

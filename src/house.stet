@@ -28,7 +28,7 @@ pub type House {
   rng: random.Rng,
   members: List<Member> = [],
   game: Game? = none,
-  asked_at: MonotonicTime,  // when the game last asked for a new move
+  asked_at: MonotonicTime,  // when the two minutes to move last began
   left_at: MonotonicTime,   // when a connection last left a week that was under way
   // Each seat has one, whoever is in it, so a new connection gains nothing.
   allowances: List<Bucket>,
@@ -69,7 +69,8 @@ pub fn House.join(edit self, client: Int, name: Str, key: Str) fails Refusal {
 }
 
 // Returns the client that had the seat until now, if the server hadn't noticed it go.
-pub fn House.rejoin(edit self, client: Int, name: Str, key: Str) -> Int? fails Refusal {
+pub fn House.rejoin(edit self, client: Int, name: Str, key: Str, now: MonotonicTime) -> Int?
+    fails Refusal {
   // A seat only changes hands for its own name and key.
   claim @members.size == (old @members).size and @game == old @game
   claim every seat, was in old @members {
@@ -88,6 +89,8 @@ pub fn House.rejoin(edit self, client: Int, name: Str, key: Str) -> Int? fails R
   seat = @members.find_where(member => member.name == name) else fail Refusal.no_such_seat
   if not sha256.constant_time_eq(key, @members[seat].key) { fail Refusal.no_such_seat }
 
+  // Nobody could move while the house stood empty, so that time isn't held against them.
+  if @is_deserted() { @asked_at = now }
   replaced = replace(edit @members[seat].client, client)
   @members[seat].has_stand_in = false
   @tell_everyone("{name} is back.")

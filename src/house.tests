@@ -39,9 +39,9 @@ fn House.client_at(self, seat: Int) -> Int {
   @members[seat].key.to_int() else panic("it's a number")
 }
 
-fn House.come_back(edit self, seat: Int) {
+fn House.come_back(edit self, seat: Int, now: MonotonicTime) {
   client = @client_at(seat)
-  _ = @rejoin(client, "{client}", "{client}")
+  _ = @rejoin(client, "{client}", "{client}", now)
 }
 
 // The week's totals are no secret once it's over.
@@ -54,7 +54,7 @@ fn House.heard_by(edit self, client: Int) -> Text {
 fn House.probe(self, seat: Int, moves: [Move], now: MonotonicTime) -> List<Text> {
   client = @client_at(seat)
   var house = copy self
-  house.come_back(seat)
+  house.come_back(seat, now)
   var replies: List<Text> = [house.heard_by(client)]
   actions = [Action.look, :start] + @names().map(name => Action.skip(name))
   for action in actions + moves.map(move => Action.play(move)) {
@@ -92,7 +92,7 @@ fn Twins.step_out(edit self, seat: Int) {
   for edit house in @houses {
     house.disconnect(house.client_at(seat), @now)
     house.act(house.client_at(@watcher), :skip(house.members[seat].name), @now)
-    house.come_back(seat)
+    house.come_back(seat, @now)
   }
 
   @compare()
@@ -230,6 +230,29 @@ test "what others wrote changes nothing that you're told before the deal" (
     if seat != (twins.watcher + 1) % size {
       twins.play(seat, List.filled(2, Move.pick(twins.any_pick())))
     }
+  }
+}
+
+test "an outage at any point leaves the week exactly as it was" (size: HouseSize, seed: Int) {
+  var now = Clock.monotonic(), rng = random.new(seed)
+  var house = started_house(size, seed, now), seats = List.filled_by(size, seat => seat)
+  while house.game is some(game) {
+    seat = rng.choice(game.awaited_seats()) else panic("somebody is awaited")
+    move = stand_in.choose_move(game, seat, edit rng)
+    if rng.below(10) == 0 {
+      before = copy house
+      rng.shuffle(edit seats)
+      for each in seats { house.disconnect(house.client_at(each), now) }
+      expect not house.is_abandoned(now + 10m - 1ms) and house.is_abandoned(now + 10m)
+
+      now += 9m
+      rng.shuffle(edit seats)
+      for each in seats { house.come_back(each, now) }
+      expect house.game == before.game and house.members == before.members
+    }
+
+    house.act(house.client_at(seat), :play(move), now)
+    _ = house.take_notices()
   }
 }
 

@@ -328,6 +328,23 @@ test "the ten minutes start afresh each time that the house empties" with scenar
   })
 }
 
+test "only the first to come back to an empty house restarts the two minutes" with scenarios {
+  with_server(() => {
+    rejoins = move_in("flat", trio + ["dan"])
+    _ = send("ann", "start\n")
+    cut_off(trio + ["dan"])
+    wait(9m)
+    _ = send("ann", rejoins[0])
+    expect send("ann", "skip dan\n").contains("A stand-in plays for dan")
+
+    wait(110s)
+    _ = send("bob", rejoins[1])
+    expect send("ann", "skip bob\n").contains("gets two minutes")
+    wait(10s)
+    expect send("ann", "skip bob\n").contains("A stand-in plays for bob")
+  })
+}
+
 test "a house is kept for the one who was cut off, after the others quit" with scenarios {
   with_server(() => {
     rejoins = move_in("flat", trio)

@@ -100,7 +100,7 @@ pub fn State.rejoin(edit self, edit tx: Tx, client: Int, house_name: Str, name: 
   if @is_in_a_house(client) { fail Refusal.in_a_house }
   @forget_old_houses()
   edit house = @houses.get_to_edit(house_name) else fail Refusal.no_such_seat
-  previous = house.rejoin(client, name, key)
+  previous = house.rejoin(client, name, key, Clock.monotonic())
 
   // This comes after the key's been checked, so that a stranger can't use up a seat's allowance.
   house.count_interruption(client, Clock.monotonic())

@@ -386,6 +386,46 @@ test "when all come back at once, beside strangers, each gets just their own sea
   })
 }
 
+const quartet: List<Str> = ["ann", "bob", "cat", "dan"]
+
+// `seats` has the names round the table, and `rejoins` is in the order of `quartet`.
+data Monday { seats: List<Text>, rejoins: List<Text> }
+
+// Four rank alike, and write the chores in alphabetical order under flaps 1 to 8.
+fn play_until_picking() -> Monday {
+  rejoins = move_in("flat", quartet)
+  news = send("ann", "start\n")
+  round = (news.cut_text("Round the table: ").1 else panic("there are no seats")).cut('.').0
+  seats = round.split_text(", ").map(name => Text(name))
+  for name in seats { _ = send(name, "rank b c d i l s t v\n") }
+  for turn, initial in ["b", "c", "d", "i", "l", "s", "t"] {
+    _ = send(seats[turn % 4], "write {initial} {turn + 1}\n")
+  }
+
+  for name in seats { _ = receive(name) }
+  Monday { seats, rejoins }
+}
+
+// If all pick red 1. The last seat is counted first.
+fn Monday.deal_line(self) -> Text {
+  [a, b, c, d] = @seats else panic("there are four")
+  "\nDealt today: {a} has cooking, {b} has laundry, {c} has vacuuming, {d} has ironing.\n"
+}
+
+test "someone who missed the deal is told who holds what" with scenarios {
+  with_server(() => {
+    monday = play_until_picking()
+    _ = send("bob", "pick red 1\n")
+    cut_off(["bob"])
+    for name in ["ann", "cat"] { _ = send(name, "pick red 1\n") }
+    expect not send("dan", "pick red 1\n").contains("Dealt today")
+
+    reply = send("bob", monday.rejoins[1])
+    expect reply.contains(monday.deal_line()) and reply.contains("\n> In secret: point CHORE.")
+    expect not reply.contains("You point at")
+  })
+}
+
 test "talk reaches the house, marked as the speaker's" with scenarios {
   with_server(() => {
     move_in("flat", ["ann", "bob"])

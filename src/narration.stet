@@ -114,8 +114,23 @@ fn standings(names: [Text], totals: [Int], winners: [Int]) -> Text {
   lines.join("\n")
 }
 
-// The day, and this housemate's own ranking and total.
+// Where things stand, for `look` and `rejoin`. A prompt follows it if this housemate is awaited.
 pub fn View.summary(self) -> Text {
+  today = match @game.phase {
+    :pointing(market, _) => "\n{dealt_today(@names, market.dealt)}"
+    :ranking(_) | :writing(_) | :picking(_, _) | :over => ""
+  }
+
+  "{@week_so_far()}{today}"
+}
+
+fn dealt_today(names: [Text], dealt: [Chore]) -> Text {
+  holdings = List.filled_by(dealt.size, seat => "{names[seat]} has {dealt[seat].name}")
+  "Dealt today: {holdings.join(", ")}."
+}
+
+// The day, and this housemate's own ranking and total.
+fn View.week_so_far(self) -> Text {
   if @game.phase is :ranking(_) { return "The chores are being ranked." }
   """
     It's {day_names[@game.days.size]}, and your misery so far is {@game.total_misery(@seat)}.

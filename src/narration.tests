@@ -99,11 +99,26 @@ test "an evening without a circle leaves the deal as it was" {
     """)
 }
 
-test "the summary has the day, and your own total and ranking" {
+fn summary_after(moves: [(Int, Move)], seat: Int) -> Text {
   var game = Game(3)
-  for (mover, move) in monday() { _ = game.play(mover, move) }
-  expect View { game, names, seat: 2 }.summary()
+  for (mover, move) in moves { _ = game.play(mover, move) }
+  View { game, names, seat }.summary()
+}
+
+test "the summary has the day, and your own total and ranking" {
+  expect summary_after(monday(), 2)
     .starts_with("It's Tuesday, and your misery so far is 4.\nYour misery for each chore: bins 1,")
+}
+
+test "the summary has the deal during pointing, and only then" {
+  played = each(0..17)
+  lines = summary_after(monday()[..played], each(0..3)).lines().map(line => Text(line))
+  deals = lines.filter(line => line.starts_with("Dealt"))
+  if 13 <= played < 16 {
+    expect deals == ["Dealt today: ann has vacuuming, bob has bins, zoë has ironing."]
+  } else {
+    expect deals.is_empty()
+  }
 }
 
 // Each day the chores are written in order from where the count begins. Each count takes two steps,

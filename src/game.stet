@@ -89,6 +89,18 @@ pub fn Game.is_waiting_for(self, seat: Int) -> Bool {
   }
 }
 
+// The ranking, pick or pointing that this seat has made, and may still change.
+pub fn Game.pending_move(self, seat: Int) -> Move? {
+  require 0 <= seat < @size
+
+  match @phase {
+    :ranking(rankings) => :rank(try rankings[seat])
+    :picking(_, picks) => :pick(try picks[seat])
+    :pointing(market, has_pointed) if has_pointed[seat] => :point(market.dealt[market.wants[seat]])
+    :pointing(_, _) | :writing(_) | :over => none
+  }
+}
+
 pub fn Game.awaited_seats(self) -> List<Int> {
   claim every seat in 0..@size { result.has(seat) == owes_move(self, seat) }
   claim every seat in result { 0 <= seat < @size }

@@ -23,6 +23,37 @@ test "look names everyone who is awaited, and only prompts you if you are" {
   expect house.heard_by(client).ends_with("Waiting for {first}, {third}.")
 }
 
+test "look and rejoin repeat what your stand-in chose, until the last move is in" (
+  size: HouseSize,
+  seed: Int,
+) {
+  var now = Clock.monotonic(), rng = random.new(seed)
+  var house = started_house(size, seed, now)
+  while house.game is some(game) and game.days.size < 2 {
+    seat = rng.choice(game.awaited_seats()) else panic("somebody is awaited")
+    client = house.client_at(seat)
+
+    // Only a ranking, a pick or a pointing has several seats awaited.
+    if game.awaited_seats().size == 1 {
+      house.act(client, :play(stand_in.choose_move(game, seat, edit rng)), now)
+      _ = house.take_notices()
+      continue
+    }
+
+    now += 2m
+    house.act(house.client_at((seat + 1) % size), :skip("{client}"), now)
+    confirmation = Text(house.heard_by(client).lines().last() else panic("they were told"))
+    expect confirmation.starts_with("You")
+
+    house.act(client, :look, now)
+    look = house.heard_by(client)
+    expect look.contains("\n{confirmation}\nWaiting for ") and not look.contains("\n>")
+
+    house.come_back(seat, now)
+    expect house.heard_by(client) == "{client} is back.\n{look}"
+  }
+}
+
 // Two houses that play the same week, except for what's secret from the watcher.
 type Twins { houses: List<House>, watcher: Int, rng: random.Rng, now: MonotonicTime }
 

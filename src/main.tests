@@ -2,6 +2,7 @@
 // race can be repeated.
 import tasks
 import server/scenarios { checkpoint, close, send_sigterm, wait, write_bytes }
+import ./chores { Chore }
 
 fn with_server(scenario: fn()) {
   scenarios.run(main, settings: ["--listen", "127.0.0.1:8090"], scenario)
@@ -410,6 +411,61 @@ fn play_until_picking() -> Monday {
 fn Monday.deal_line(self) -> Text {
   [a, b, c, d] = @seats else panic("there are four")
   "\nDealt today: {a} has cooking, {b} has laundry, {c} has vacuuming, {d} has ironing.\n"
+}
+
+test "look has the teller and your last pick, and nobody else's" with scenarios {
+  with_server(() => {
+    seats = play_until_picking().seats
+    order = "The count will begin at flap 1, for {seats.reversed().join(", then ")}.\n"
+    _ = send("ann", "pick blue 2\npick red 1\n")
+    look = send("ann", "look\n")
+    expect look.contains("{order}You pick red and 1.\n")
+    expect not look.contains("blue") and not look.contains("\n>")
+
+    for turn, chore in Chore.all {
+      writer = seats[turn % 4]
+      expect look.contains("| {turn + 1} {chore.name} ") == (writer == "ann")
+      expect look.contains("| {turn + 1} ({writer}) ") == (writer != "ann")
+    }
+
+    _ = receive("bob")
+    other = send("bob", "look\n")
+    expect other.count(order) == 1 and other.count("/---") == 1
+    expect not other.words().any(word => word == "red" or word == "blue")
+  })
+}
+
+test "look has your last pointing, which outlasts an outage" with scenarios {
+  with_server(() => {
+    monday = play_until_picking()
+    for name in quartet { _ = send(name, "pick red 1\n") }
+    [cook, launderer, sweeper, ironer] = monday.seats else panic("there are four")
+    _ = send(sweeper, "point laundry\npoint cooking\npoint toilet\n")
+    for name in quartet {
+      _ = receive(name)
+      look = send(name, "look\n")
+      expect look.contains(monday.deal_line())
+      expect look.count("You point at") == if name == sweeper { 1 } else { 0 }
+      expect look.contains("\nYou point at cooking.\n") == (name == sweeper)
+      expect look.contains("\n>") == (name != sweeper)
+    }
+
+    cut_off(quartet)
+    wait(9m)
+    expect send("eve", "join flat eve\n").ends_with("that house is in the middle of a week.\n")
+    for i, name in quartet {
+      reply = send(name, monday.rejoins[i])
+      expect reply.contains(monday.deal_line())
+      expect reply.contains("\nYou point at cooking.\n") == (name == sweeper)
+    }
+
+    expect send(sweeper, "skip {cook}\n").contains("gets two minutes")
+    _ = send(cook, "point cooking\n")
+    _ = send(launderer, "point laundry\n")
+    news = send(ironer, "point ironing\n")
+    expect news.contains("{sweeper} points at {cook}'s cooking")
+    expect news.contains("No circle closes")
+  })
 }
 
 test "someone who missed the deal is told who holds what" with scenarios {

@@ -117,11 +117,14 @@ fn standings(names: [Text], totals: [Int], winners: [Int]) -> Text {
 // Where things stand, for `look` and `rejoin`. A prompt follows it if this housemate is awaited.
 pub fn View.summary(self) -> Text {
   today = match @game.phase {
+    // Until you've picked, the prompt has this.
+    :picking(teller, _) if not @game.is_waiting_for(@seat) => "\n{@teller_and_order(teller)}"
     :pointing(market, _) => "\n{dealt_today(@names, market.dealt)}"
     :ranking(_) | :writing(_) | :picking(_, _) | :over => ""
   }
 
-  "{@week_so_far()}{today}"
+  reminder = if @game.pending_move(@seat) is some(move) { "\n{own_move(move)}" } else { "" }
+  "{@week_so_far()}{today}{reminder}"
 }
 
 fn dealt_today(names: [Text], dealt: [Chore]) -> Text {
@@ -154,14 +157,17 @@ pub fn View.prompt(self) -> Text {
       > Your turn: write CHORE FLAP. The blank flaps are {numbers(teller.blank_flaps())}.
       """
     :picking(teller, _) => """
-      {drawing(@flap_labels(teller))}
-      {@counting_order()}
+      {@teller_and_order(teller)}
       Each count steps once per letter, then NUMBER more, going on from where the last one ended.
       > In secret: pick WORD NUMBER, with a number from 1 to 8.
       """
     :pointing(market, _) => pointing_prompt(market.dealt, market.dealt[@seat], @ranking())
     :over => "The week is over."
   }
+}
+
+fn View.teller_and_order(self, teller: Teller) -> Text {
+  "{drawing(@flap_labels(teller))}\n{@counting_order()}"
 }
 
 fn View.ranking(self) -> read Ranking { @game.rankings[@seat] }

@@ -121,6 +121,37 @@ test "the summary has the deal during pointing, and only then" {
   }
 }
 
+test "the summary ends with your move, as it was confirmed, until the last one is in" {
+  played = each(0..17)
+  seat = each(0..3)
+  moves = monday()[..played]
+
+  // These are the three runs of secret moves, in which the seats move in order.
+  start = [0, 10, 13].first_where(first => first + seat < played < first + 3)
+  summary = summary_after(moves, seat)
+  last_line = summary.lines().last() else panic("it isn't empty")
+  if start is some(first) {
+    confirmation = story(moves[..first + seat + 1], seat).lines().map(line => Text(line)).last()
+    expect confirmation == Text(last_line)
+  } else {
+    expect not summary.contains("You pick") and not summary.contains("You point")
+    expect summary.count("Your misery for each chore") == if played < 3 { 0 } else { 1 }
+  }
+}
+
+test "once you've picked, the summary has the teller and the order as your prompt did" {
+  both = """
+        /-----------+-----------+-----------\\
+        | 1 bins    | 2 (bob)   | 3 (zoë)   |
+        | 8 (bob)   |***********| 4 ironing |
+        | 7 toilet  | 6 (zoë)   | 5 (bob)   |
+        \\-----------+-----------+-----------/
+    The count will begin at flap 1, for zoë, then bob, then ann.
+    """
+  expect story(monday()[..10], 0).contains("\n{both}\nEach count steps")
+  expect summary_after(monday()[..11], 0).ends_with("\n{both}\nYou pick blue and 2.")
+}
+
 // Each day the chores are written in order from where the count begins. Each count takes two steps,
 // so the three who are counted get cooking, ironing and shopping, and they keep them.
 fn quiet_week(orders: [List<Chore>]) -> List<(Int, Move)> {

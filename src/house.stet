@@ -4,7 +4,7 @@ import rate_limit { Bucket, BucketLimit }
 import sha256
 import ./commands { Action }
 import ./game { Game, HouseSize, max_housemates, min_housemates, Move }
-import ./narration { look_alike, View }
+import ./narration { look_alike, same_own_move, View }
 import ./refusal { Refusal }
 import ./stand_in
 
@@ -280,7 +280,10 @@ fn House.outlook(self, seat: Int) -> Text {
 // What you're shown when you look or rejoin depends on nothing in the game that's secret from you.
 pub proof fn outlook_keeps_secrets(a: House, b: House, seat: Int) {
   require a.members == b.members
-  require a.game is some(x) and b.game is some(y) and look_alike(x, y, seat)
+  require a.game is some(x)
+    and b.game is some(y)
+    and look_alike(x, y, seat)
+    and same_own_move(x, y, seat)
   claim if a.outlook(seat) returns first and b.outlook(seat) returns second { first == second }
 
   if a.game is some(x) and b.game is some(y) { narration.same_are_awaited(x, y, seat) }

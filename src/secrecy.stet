@@ -2,7 +2,8 @@
 // None of this runs.
 part of narration
 
-// True if two games differ only in what's secret from this seat.
+// True if two games differ only in what's secret from this seat, or in a move of its own that it
+// may still change.
 pub spec fn look_alike(a: Game, b: Game, seat: Int) -> Bool {
   if a.size != b.size or not 0 <= seat < a.size or a.days != b.days { return false }
   if a.rankings.get(seat) != b.rankings.get(seat) { return false }
@@ -22,6 +23,16 @@ pub spec fn look_alike(a: Game, b: Game, seat: Int) -> Bool {
       and x_has_pointed == y_has_pointed
     :over => b.phase is :over
       and every each in 0..a.size { misery_so_far(a, each) == misery_so_far(b, each) }
+  }
+}
+
+// Only `look` and `rejoin` need this too, since they repeat that move.
+pub spec fn same_own_move(a: Game, b: Game, seat: Int) -> Bool {
+  match (a.phase, b.phase) {
+    (:ranking(x), :ranking(y)) => x.get(seat) == y.get(seat)
+    (:picking(_, x), :picking(_, y)) => x.get(seat) == y.get(seat)
+    (:pointing(x, _), :pointing(y, _)) => x.wants.get(seat) == y.wants.get(seat)
+    else => true
   }
 }
 
@@ -76,8 +87,14 @@ pub proof fn same_are_awaited(a: Game, b: Game, seat: Int) {
 }
 
 pub proof fn summary_keeps_secrets(a: View, b: View) {
-  require views_look_alike(a, b)
+  require views_look_alike(a, b), same_own_move(a.game, b.game, a.seat)
   claim if a.summary() returns x and b.summary() returns y { x == y }
+
+  prove a.game.pending_move(a.seat) == b.game.pending_move(b.seat)
+
+  if a.game.phase is :picking(x, _) and b.game.phase is :picking(y, _) {
+    labels_keep_secrets(a, b, x, y)
+  }
 }
 
 pub proof fn prompt_keeps_secrets(a: View, b: View) {

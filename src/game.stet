@@ -92,6 +92,7 @@ pub fn Game.is_waiting_for(self, seat: Int) -> Bool {
 // The ranking, pick or pointing that this seat has made, and may still change.
 pub fn Game.pending_move(self, seat: Int) -> Move? {
   require 0 <= seat < @size
+  claim (result is none) == (owes_move(self, seat) or @phase is :writing(_) | :over)
 
   match @phase {
     :ranking(rankings) => :rank(try rankings[seat])
@@ -99,6 +100,17 @@ pub fn Game.pending_move(self, seat: Int) -> Move? {
     :pointing(market, has_pointed) if has_pointed[seat] => :point(market.dealt[market.wants[seat]])
     :pointing(_, _) | :writing(_) | :over => none
   }
+}
+
+// Until the last one is in, your pending move is the last that you made, whatever the others do.
+pub fn last_move_is_pending(game: Game, seat: Int, move: Move, other: Int) -> Bool fails nothing {
+  proved require 0 <= seat < game.size, 0 <= other < game.size, other != seat
+  claim result
+
+  var after = copy game
+  events = after.play(seat, move) catch _ { return true }
+  if move is :write(_) or events.size > 1 { return true }
+  after.pending_move(seat) == move and after.pending_move(other) == game.pending_move(other)
 }
 
 pub fn Game.awaited_seats(self) -> List<Int> {

@@ -44,6 +44,8 @@ pub fn House.is_deserted(self) -> Bool { @members.all(member => member.client is
 
 // True if nobody is connected, and there's no week that they may still come back to.
 pub fn House.is_abandoned(self, now: MonotonicTime) -> Bool {
+  claim if any member in @members { member.client is not none } { not result }
+
   @is_deserted() and (@game is none or now - @left_at >= time_to_return)
 }
 
@@ -86,6 +88,11 @@ pub fn House.rejoin(edit self, client: Int, name: Str, key: Str, now: MonotonicT
     fails and identical(self, old self)
   }
 
+  // The two minutes start again for the first one back, and for nobody else.
+  claim if succeeds {
+    @asked_at == if every was in old @members { was.client is none } { now } else { old @asked_at }
+  }
+
   seat = @members.find_where(member => member.name == name) else fail Refusal.no_such_seat
   if not sha256.constant_time_eq(key, @members[seat].key) { fail Refusal.no_such_seat }
 
@@ -99,6 +106,20 @@ pub fn House.rejoin(edit self, client: Int, name: Str, key: Str, now: MonotonicT
 }
 
 pub fn House.disconnect(edit self, client: Int, now: MonotonicTime) {
+  // During a week, being cut off changes nothing in the game, and nobody loses their seat.
+  claim @game == old @game
+  claim if @game is not none {
+    @members.size == (old @members).size and every seat, was in old @members {
+      @members[seat] == was
+        or (was.client == client and @members[seat] == Member { ..was, client: none })
+    }
+  }
+
+  // If that empties the house, it's due to be forgotten after ten minutes, and no sooner.
+  claim if @game is not none and every member in @members { member.client is none } {
+    every later: MonotonicTime { @is_abandoned(later) == (later - now >= 10m) }
+  }
+
   seat = @seat_of(client)
   if @game is none { return @move_out(seat) }
   @members[seat].client = none

@@ -5,7 +5,7 @@ A party game for three to eight housemates. A rigged paper fortune teller deals 
     stet build
     tmp/main --listen 127.0.0.1:7777
 
-Each player connects with a line-by-line client, as in `nc 127.0.0.1 7777`. To play from other machines, listen on `0.0.0.0:7777`. The connection isn't encrypted, and anyone who can reach it and knows your house's name can join between weeks.
+Each player connects with a line-by-line client, as in `nc 127.0.0.1 7777`. To play from other machines, listen on `0.0.0.0:7777`.
 
 ## How to play
 A line that begins with `>` tells you what to type next.
@@ -29,7 +29,17 @@ Each count goes on from where the last one ended. So the first to be counted can
     cat counts round 1 2 3 4 5 6 7 8: R-E-D and 1 more opens flap 4.
         "A pressing matter awaits you." cat gets ironing.
 
-The lowest total misery on Sunday night wins. At any time you can `say` something to strike a deal, `look` at where things stand, get `help` or `quit`. If you're cut off, connect again and paste the `rejoin` line that you were given, which works so long as somebody is still connected to your house. If someone else wanders off, `skip bob` has a stand-in play for them until they type something.
+The lowest total misery on Sunday night wins. At any time you can `say` something to strike a deal, `look` at where things stand, get `help` or `quit`. If someone wanders off, `skip bob` has a stand-in play for them until they type something.
+
+If you're cut off during a week, connect again and paste the `rejoin` line that you were given. That works even if you were all cut off together. Like `look`, it shows what you need for your move, such as the teller or who was dealt what, and any move of yours that you may still change.
+
+## Limits
+- A house in the middle of a week is kept for ten minutes after its last connection ends. Then it's forgotten, and its name is free.
+- The server keeps 1,000 empty houses at most. If one more empties, the one that has been empty longest is forgotten.
+- Nothing is saved to disk, so stopping the server ends its games.
+- The connection isn't encrypted, and a house has no password. Between weeks, anyone who can reach the server and knows your house's name can join, fill the house or start the week, and can't be put out.
+- Names and words with separate marks are refused, which rules out most Hindi and Thai ones, such as राम.
+- Names that look alike are allowed, so "ann" with a Cyrillic а can join and talk beside ann.
 
 ## What's secret
 The others see each time that you move. Beyond that, they're only shown this:
@@ -48,6 +58,7 @@ These hold for every game and every move (src/teller.stet, swaps.stet, game.stet
 - No swap leaves you with a chore that you ranked worse than the one that you were dealt.
 - Everyone in a closed circle gets what they pointed at, and everyone else keeps what they had. The list of circles has exactly those whose chore changes, each once and in pointing order.
 - The day that's recorded is the one after the swaps. A week ends after exactly seven days, your total adds up your own ranking's places for your recorded chores, and the winners are exactly those with the lowest.
+- Until the last one is in, the move that the game holds for `look` and `rejoin` to repeat is the last that was made for your seat, and there's none before you've moved. Its wording is only tested.
 - No move makes the game's rules panic or loop. An unfinished game is always waiting for somebody, and a stand-in always has a move that's accepted.
 
 Secrecy (src/secrecy.stet, house.stet and stand_in.stet):
@@ -59,16 +70,19 @@ Seats (src/house.stet):
 - Rejoining takes a seat only with that seat's name and key, and joining never takes one or happens in the middle of a week.
 - The move that you type is only made for your own seat. Any others that follow are for seats that have a stand-in.
 - Quitting or a skip only gives that one seat a stand-in. A skip only works on someone who is awaited, and who is cut off or has had two minutes by the house's timer.
-- This stops at one house. Finding your house, making keys, when the timer restarts and when a stand-in stops are only tested.
+- Losing your connection during a week and rejoining change nothing in the game, and nobody else's seat. Of those who rejoin, only the first back in an empty house restarts the two minutes.
+- A house that a lost connection empties during a week is due to be forgotten after exactly ten minutes. One that somebody is connected to is never due.
+- This stops at one house. Finding your house, making keys, when else the timer restarts and when a stand-in stops are only tested.
 
 ## What's only tested
 - That what you type reaches the rules as your move, with your word's letters as you typed them, and that the text truly says what came of it.
 - That each text goes to the right connection. src/house.tests plays whole weeks twice, with different secrets, and compares all that one housemate is told, including refusals, `look`, rejoining and stand-ins' moves. In houses of seven or eight, it only varies the hidden chores until the first deal.
+- That the server keeps and forgets houses when it should, including after a `quit` and past 1,000 empty ones. src/state.tests compares it with a plain model.
 - That a skip is accepted when it's due, so that one housemate can finish a week that the others have left.
 - That keys, seats, and a stand-in's ranking, chore and number are drawn at random, and that a stand-in points at your best chore.
 - That nobody can flood you off the server by talking, changing a move or reconnecting.
 - Players who act at the same moment, and slow or rude clients.
 
-test/play.py plays whole weeks in 51 houses at once on the built server, and checks the rules from the players' side.
+test/play.py plays whole weeks in 51 houses at once on the built server, and checks the rules from the players' side. test/outage.py empties 1,001 full houses there, and rejoins the last 1,000.
 
 Outside making a move and choosing a stand-in's, indexes and other assumptions are checked at run time. If one fails, that command is undone and its connection ends.

@@ -70,7 +70,7 @@ fn State.leave_house(edit self, edit tx: Tx, client: Int, leave: fn(edit House))
 }
 
 // There's no timer, so this has to come before looking up a house that a client has named.
-fn State.forget_old_houses(edit self) {
+pub fn State.forget_old_houses(edit self) {
   now = Clock.monotonic()
   while @empty_houses.first() is some(oldest) {
     if @empty_houses.size() <= @max_empty_houses and not @houses.at(oldest).is_abandoned(now) {

@@ -79,6 +79,9 @@ fn refuse(client: Int, refusal: Refusal, is_housemate: Bool) {
     if is_last {
       state.dismiss(edit tx, client, "Connect again, and begin with join or rejoin.")
     }
+
+    // This was undone too, and every refused join would otherwise repeat the work.
+    state.forget_old_houses()
   })
 }
 

@@ -12,6 +12,10 @@ pub table Refusal | message: Str {
   chore_written   | "that chore is already under a flap."
   not_dealt       | "nobody was dealt that chore today."
   ranked_worse    | "you ranked that chore worse than your own."
+  out_of_play     | "that chore is no longer in play."
+  listed_twice    | "a chore may only be on your list once."
+  own_not_last    | "your own chore may only come last on your list."
+  settled         | "you're settled for today."
   wrong_phase     | "this isn't the time for that. Type look to see what is."
   not_your_turn   | "it isn't your turn to write."
   not_in_a_house  | "join a house first: join HOUSE NAME"

@@ -171,7 +171,7 @@ fn giver(wants: [Int], seat: Int) -> Int {
   if is_in_circle(wants, seat) { wants[seat] } else { seat }
 }
 
-fn is_in_circle(wants: [Int], seat: Int) -> Bool {
+pub fn is_in_circle(wants: [Int], seat: Int) -> Bool {
   claim result == leads_back(wants, seat)
 
   var at = seat

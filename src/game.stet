@@ -4,7 +4,7 @@ part rulebook
 
 import ./chores { Chore, Ranking }
 import ./refusal { Refusal }
-import ./swaps { Market }
+import ./rounds { Board, Pointing, Round }
 import ./teller { flap_count, is_counted_out, Opening, Pick, Teller, Writing }
 
 pub const min_housemates = 3
@@ -21,14 +21,15 @@ pub type Phase =
   | ranking(rankings: List<Ranking?>)
   | writing(teller: Teller)
   | picking(teller: Teller, picks: List<Pick?>)
-  | pointing(market: Market, has_pointed: List<Bool>)
+  | pointing(Pointing)
   | over
 
 pub type Event =
   | moved(seat: Int, move: Move)
   | day_began(day: Int)
   | dealt(seat: Int, opening: Opening)
-  | day_ended(market: Market)
+  | rounds_played(List<Round>)
+  | day_ended(Board)
   | week_ended
 
 // `days` has a list for each finished day, of the chore that each seat did.
@@ -40,7 +41,7 @@ pub type Game {
 }
   claim every day in @days { day.size == @size and day.all_distinct(chore => chore) }
   // Swaps are judged by the same rankings that misery is scored by.
-  claim if @phase is :pointing(market, _) { market.rankings == @rankings }
+  claim if @phase is :pointing(pointing) { pointing.rankings == @rankings }
   claim @days.size <= 7 and (@phase is :over) == (@days.size == 7)
   claim if @phase is :ranking(_) { @days.is_empty() } else { @rankings.size == @size }
   // A phase has a place for every seat, and is left as soon as it's complete.
@@ -48,7 +49,7 @@ pub type Game {
     :ranking(rankings) => rankings.size == @size and rankings.has(none)
     :writing(teller) => teller.writings.size < 7
     :picking(teller, picks) => teller.writings.size == 8 and picks.size == @size and picks.has(none)
-    :pointing(_, has_pointed) => has_pointed.size == @size and has_pointed.has(false)
+    :pointing(pointing) => pointing.board.dealt.size == @size and rounds.is_waiting(pointing)
     :over => true
   }
 
@@ -84,7 +85,7 @@ pub fn Game.is_waiting_for(self, seat: Int) -> Bool {
     :ranking(rankings) => rankings[seat] is none
     :writing(teller) => seat == @writer(teller.writings.size)
     :picking(_, picks) => picks[seat] is none
-    :pointing(_, has_pointed) => not has_pointed[seat]
+    :pointing(pointing) => pointing.is_asking(seat)
     :over => false
   }
 }
@@ -92,13 +93,14 @@ pub fn Game.is_waiting_for(self, seat: Int) -> Bool {
 // The ranking, pick or pointing that this seat has made, and may still change.
 pub fn Game.pending_move(self, seat: Int) -> Move? {
   require 0 <= seat < @size
-  claim (result is none) == (owes_move(self, seat) or @phase is :writing(_) | :over)
+  claim (result is none)
+    == (owes_move(self, seat) or is_settled(self, seat) or @phase is :writing(_) | :over)
 
   match @phase {
     :ranking(rankings) => :rank(try rankings[seat])
     :picking(_, picks) => :pick(try picks[seat])
-    :pointing(market, has_pointed) if has_pointed[seat] => :point(market.dealt[market.wants[seat]])
-    :pointing(_, _) | :writing(_) | :over => none
+    :pointing(pointing) => :point(try pointing.choices(seat).first())
+    :writing(_) | :over => none
   }
 }
 
@@ -133,7 +135,8 @@ pub proof fn somebody_is_awaited(game: Game) {
     :ranking(rankings) => rankings.find(none) else 0
     :writing(teller) => game.writer(teller.writings.size)
     :picking(_, picks) => picks.find(none) else 0
-    :pointing(_, has_pointed) => has_pointed.find(false) else 0
+    :pointing(pointing) =>
+      pointing.board.in_play.first_where(seat => pointing.is_asking(seat)) else 0
     :over => 0
   }
 
@@ -156,7 +159,7 @@ pub fn Game.play(edit self, seat: Int, move: Move) -> List<Event> fails Refusal 
     :rank(ranking) => @rank(seat, ranking)
     :write(writing) => @write(seat, writing)
     :pick(pick) => @pick(seat, pick)
-    :point(chore) => @point(seat, chore)
+    :point(chore) => @point(seat, [chore])
   }
 
   [Event.moved(seat, move)] + events
@@ -200,16 +203,19 @@ fn Game.pick(edit self, seat: Int, pick: Pick) -> List<Event> fails Refusal {
   []
 }
 
-fn Game.point(edit self, seat: Int, chore: Chore) -> List<Event> fails Refusal {
-  claim if succeeds { is_pointed(old self, seat, chore, self, result) }
+fn Game.point(edit self, seat: Int, list: [Chore]) -> List<Event> fails Refusal {
+  claim if succeeds { is_pointed(old self, seat, list, self, result) }
 
-  :pointing(earlier, had_pointed) = @phase else fail Refusal.wrong_phase
-  var market = copy earlier, has_pointed = copy had_pointed
-  market.point(seat, chore)
-  has_pointed[seat] = true
-  if not has_pointed.has(false) { return @end_day(market) }
-  @phase = :pointing(market, has_pointed)
-  []
+  :pointing(earlier) = @phase else fail Refusal.wrong_phase
+  var pointing = copy earlier
+  pointing.point(seat, list)
+  played = pointing.play_rounds()
+  if pointing.board.is_final() {
+    return [Event.rounds_played(played)] + @end_day(pointing.board)
+  }
+
+  @phase = :pointing(pointing)
+  if played.is_empty() { [] } else { [:rounds_played(played)] }
 }
 
 fn all_in<T: Copy>(moves: [T?]) -> List<T> {
@@ -243,20 +249,20 @@ fn Game.deal(edit self, teller: Teller, picks: [Pick]) -> List<Event> {
   seats = @counting_seats()
   openings = teller.deal(@first_flap(), seats.map(seat => picks[seat]))
   dealt = seats.map(turn => openings[turn].found.chore)
-  @phase = :pointing(Market(@rankings, dealt), List.filled(@size, false))
+  @phase = :pointing(Pointing(@rankings, dealt))
   List.filled_by(@size, turn => Event.dealt(seats[turn], openings[turn]))
 }
 
-fn Game.end_day(edit self, market: Market) -> List<Event> {
-  require market.dealt.size == @size
-  proved require @phase is :pointing(_, _)
+fn Game.end_day(edit self, board: Board) -> List<Event> {
+  require board.dealt.size == @size
+  proved require @phase is :pointing(_)
   claim @size == old @size and @rankings == old @rankings
-  claim is_evening(old self, market, self, result)
+  claim is_evening(old self, board, self, result)
 
-  @days.push(market.settle())
-  if @days.size < days_in_week { return [:day_ended(market), @begin_day()] }
+  @days.push(board.held)
+  if @days.size < days_in_week { return [:day_ended(board), @begin_day()] }
   @phase = :over
-  [:day_ended(market), :week_ended]
+  [:day_ended(board), :week_ended]
 }
 
 pub fn Game.total_misery(self, seat: Int) -> Int {

@@ -23,11 +23,12 @@ test "a day goes from writing to the deal, the swaps and the next morning" {
   _ = game.play(1, :pick(Pick { word: "oops", number: 8 }))
   _ = game.play(1, :pick(Pick { word: "pink", number: 1 }))
   _ = game.play(2, :pick(Pick { word: "red", number: 1 }))
-  expect game.phase is :pointing(market, _) and market.dealt == [:vacuuming, :bins, :ironing]
+  expect game.phase is :pointing(pointing) and pointing.board.dealt == [:vacuuming, :bins, :ironing]
 
   _ = game.play(0, :point(:bins))
   _ = game.play(2, :point(:bins))
-  expect game.play(1, :point(:vacuuming)) is [:moved(1, _), :day_ended(_), :day_began(1)]
+  expect game.play(1, :point(:vacuuming))
+    is [:moved(1, _), :rounds_played([_]), :day_ended(_), :day_began(1)]
   expect game.days == [[:bins, :vacuuming, :ironing]]
   expect [0, 1, 2].map(seat => game.total_misery(seat)) == [1, 1, 4]
   expect game.winners() == [0, 1]
@@ -51,7 +52,7 @@ fn random_move(game: Game, edit rng: random.Rng) -> Move {
     :ranking(_) => :rank(ranking_of(order))
     :writing(_) => :write(Writing { flap: rng.between(1, 8), chore: order[0] })
     :picking(_, _) => :pick(Pick { word: "x".repeat(rng.between(1, 9)), number: rng.between(1, 8) })
-    :pointing(_, _) | :over => :point(order[0])
+    :pointing(_) | :over => :point(order[0])
   }
 }
 
@@ -77,6 +78,13 @@ test "any week has seven fair days, and the least miserable win" (size: HouseSiz
         :dealt(seat, opening) => {
           expect opening.pick == picks[seat] and opening.found.chore == under[opening.found.flap]
           dealt[seat] = opening.found.chore
+        }
+        :rounds_played(played) => {
+          for round in played {
+            for seat in round.before.in_play {
+              expect round.market.held[round.market.wants[seat]] == pointed[seat]
+            }
+          }
         }
         :day_ended(_) => {
           expect game.days[days].size == size and Set.of(game.days[days]) == Set.of(dealt.values())

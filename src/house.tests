@@ -1,4 +1,5 @@
 import ./chores { Chore, Ranking }
+import ./rounds { Board }
 import ./teller { Pick, Teller, Writing }
 
 // Each client's number is also its name and its key.
@@ -139,13 +140,18 @@ fn Twins.any_pick(edit self) -> Pick {
   Pick { word: "x".repeat(@rng.between(1, 9)), number: @rng.between(1, 8) }
 }
 
+fn Twins.board(self) -> Board {
+  :pointing(pointing) = @game(0).phase else panic("it's time to point")
+  pointing.board
+}
+
 // Any chore that this seat may point at in all of these houses.
 fn Twins.any_wish(edit self, seat: Int, worlds: [Int]) -> Chore {
-  :pointing(market, _) = @game(0).phase else panic("it's time to point")
+  board = @board()
   rankings = worlds.map(world => @game(world).rankings[seat])
-  own = market.dealt[seat]
-  wishes =
-    market.dealt.filter(chore => rankings.all(each => each.misery(chore) <= each.misery(own)))
+  own = board.dealt[seat]
+  wishes = board.chores_in_play()
+    .filter(chore => rankings.all(each => each.misery(chore) <= each.misery(own)))
   @rng.choice(wishes) else panic("you may keep your own")
 }
 
@@ -229,6 +235,15 @@ fn Twins.final_picks(edit self) -> List<Pick> {
   }
 }
 
+fn Twins.point(edit self) {
+  size = @game(0).size
+  @move_in_secret(List.filled_by(size, seat => List.filled(2, Move.point(@any_wish(seat, [0, 1])))))
+  while @houses[0].game?.phase is some(:pointing(_)) {
+    seat = @rng.choice(@game(0).awaited_seats()) else panic("somebody is asked")
+    @play(seat, List.filled(2, Move.point(@any_wish(seat, [0, 1]))))
+  }
+}
+
 test "other people's secrets change nothing that you're told all week" (
   size: HouseSize,
   seed: Int,
@@ -238,9 +253,7 @@ test "other people's secrets change nothing that you're told all week" (
   for _ in 0..7 {
     twins.write(is_trading: size <= 6)  // Both traded flaps have to stay closed.
     twins.move_in_secret(twins.final_picks().map(pick => List.filled(2, Move.pick(pick))))
-    twins.move_in_secret(
-      List.filled_by(size, seat => List.filled(2, Move.point(twins.any_wish(seat, [0, 1]))))
-    )
+    twins.point()
   }
 
   expect twins.houses.all(house => house.game is none)

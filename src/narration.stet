@@ -6,7 +6,7 @@ import unicode
 import ./chores { Chore, Ranking }
 import ./game { Event, Game, misery_so_far, Move, writer_at }
 import ./refusal { Refusal }
-import ./swaps { Market }
+import ./rounds { Board, Round }
 import ./teller { Flap, Opening, Teller }
 
 const day_names = ["Monday", "Tuesday", "Wednesday", "Thursday", "Friday", "Saturday", "Sunday"]
@@ -24,7 +24,8 @@ pub fn View.describe(self, event: Event) -> Text {
     :moved(mover, move) => "{@names[mover]} {seen_by_others(move)}."
     :day_began(day) => @morning(day)
     :dealt(owner, opening) => count(@names[owner], opening)
-    :day_ended(market) => "{@evening(market)}\n{@own_misery(market)}"
+    :rounds_played(played) => played.map(round => round_news(@names, round)).join("\n")
+    :day_ended(board) => "{evening(@names, board)}\n{@own_misery(board)}"
     :week_ended => standings(@names, @game.totals(), @game.winners())
   }
 }
@@ -76,28 +77,38 @@ fn count(name: Str, opening: Opening) -> Text {
     """
 }
 
-fn View.evening(self, market: Market) -> Text {
-  var lines: List<Text> = ["Everyone points!"]
-  for seat, wanted in market.wants {
-    chore = market.dealt[wanted].name
-    aim = if wanted == seat { "keeps {chore}" } else { "points at {@names[wanted]}'s {chore}" }
-    lines.push("    {@names[seat]} {aim}")
+fn round_news(names: [Text], round: Round) -> Text {
+  Round { before, market, after } = round
+  number = after.rounds_played
+  var lines: List<Text> = [if number == 1 { "Everyone points!" } else { "Round {number}!" }]
+  for seat in before.in_play {
+    wanted = market.wants[seat]
+    chore = market.held[wanted].name
+    aim = if wanted == seat { "keeps {chore}" } else { "points at {names[wanted]}'s {chore}" }
+    lines.push("    {names[seat]} {aim}")
   }
 
-  circles = market.circles()
-  if circles.is_empty() { lines.push("No circle closes, so nobody escapes.") }
-  for circle in circles {
-    lines.push("A circle closes: {names_of(@names, circle + [circle[0]]).join(" -> ")}.")
+  for circle in market.circles() {
+    lines.push("A circle closes: {names_of(names, circle + [circle[0]]).join(" -> ")}.")
   }
 
-  held = market.settle()
-  jobs = List.filled_by(held.size, seat => "{@names[seat]} does {held[seat].name}")
-  lines.push("Today {jobs.join(", ")}.")
+  if not after.is_final() { lines.push(still_in_play(names, after)) }
   lines.join("\n")
 }
 
-fn View.own_misery(self, market: Market) -> Text {
-  misery = market.rankings[@seat].misery(market.settle()[@seat])
+fn still_in_play(names: [Text], board: Board) -> Text {
+  holdings = board.in_play.map(seat => "{names[seat]} has {board.held[seat].name}")
+  "Still in play: {holdings.join(", ")}."
+}
+
+fn evening(names: [Text], board: Board) -> Text {
+  no_escape = if board.held == board.dealt { "No circle closes, so nobody escapes.\n" } else { "" }
+  jobs = List.filled_by(board.held.size, seat => "{names[seat]} does {board.held[seat].name}")
+  "{no_escape}Today {jobs.join(", ")}."
+}
+
+fn View.own_misery(self, board: Board) -> Text {
+  misery = @ranking().misery(board.held[@seat])
   "Your misery is {misery} today, and {@game.total_misery(@seat)} for the week."
 }
 
@@ -119,7 +130,7 @@ pub fn View.summary(self) -> Text {
   today = match @game.phase {
     // Until you've picked, the prompt has this.
     :picking(teller, _) if not @game.is_waiting_for(@seat) => "\n{@teller_and_order(teller)}"
-    :pointing(market, _) => "\n{dealt_today(@names, market.dealt)}"
+    :pointing(pointing) => "\n{dealt_today(@names, pointing.board.dealt)}"
     :ranking(_) | :writing(_) | :picking(_, _) | :over => ""
   }
 
@@ -161,7 +172,7 @@ pub fn View.prompt(self) -> Text {
       Each count steps once per letter, then NUMBER more, going on from where the last one ended.
       > In secret: pick WORD NUMBER, with a number from 1 to 8.
       """
-    :pointing(market, _) => pointing_prompt(market.dealt, market.dealt[@seat], @ranking())
+    :pointing(pointing) => pointing_prompt(pointing.board, @seat, @ranking())
     :over => "The week is over."
   }
 }
@@ -172,10 +183,11 @@ fn View.teller_and_order(self, teller: Teller) -> Text {
 
 fn View.ranking(self) -> read Ranking { @game.rankings[@seat] }
 
-fn pointing_prompt(dealt: [Chore], own: Chore, ranking: Ranking) -> Text {
-  better = dealt.filter(chore => ranking.misery(chore) < ranking.misery(own))
+fn pointing_prompt(board: Board, seat: Int, ranking: Ranking) -> Text {
+  own = board.held[seat]
+  better = board.chores_in_play().filter(chore => ranking.misery(chore) < ranking.misery(own))
   wishes = if better.is_empty() {
-    "Nobody has a chore that you'd rather do."
+    "Nobody in play has a chore that you'd rather do."
   } else {
     "You'd rather have: {with_misery(better, ranking)}."
   }

@@ -99,6 +99,36 @@ test "an evening without a circle leaves the deal as it was" {
     """)
 }
 
+// All point at bins, which bob keeps. Then zoë keeps ironing, and ann is left alone.
+fn two_rounds() -> List<(Int, Move)> {
+  first = List.filled_by(3, seat => (seat, Move.point(:bins)))
+  monday()[..13] + first + [(0, Move.point(:ironing)), (2, Move.point(:ironing))]
+}
+
+test "a round ends with who is still in play, and the next prompt only offers their chores" {
+  expect story(two_rounds()[..16], 0).contains("""
+    Everyone points!
+        ann points at bob's bins
+        bob keeps bins
+        zoë points at bob's bins
+    Still in play: ann has vacuuming, zoë has ironing.
+    You have vacuuming, for 8 misery. You'd rather have: ironing 4.
+    """)
+}
+
+test "a later round is numbered, and leaves out those who are settled" {
+  expect story(two_rounds(), 1).contains("""
+    Still in play: ann has vacuuming, zoë has ironing.
+    ann is ready to point.
+    zoë is ready to point.
+    Round 2!
+        ann points at zoë's ironing
+        zoë keeps ironing
+    No circle closes, so nobody escapes.
+    Today ann does vacuuming, bob does bins, zoë does ironing.
+    """)
+}
+
 fn summary_after(moves: [(Int, Move)], seat: Int) -> Text {
   var game = Game(3)
   for (mover, move) in moves { _ = game.play(mover, move) }

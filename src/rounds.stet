@@ -1,8 +1,10 @@
 // A day's pointing, which goes in rounds until at most one housemate is still in play. Housemates
 // are named by their seats.
+part round_rules
+
 import ./chores { Chore, Ranking }
 import ./refusal { Refusal }
-import ./swaps { Market }
+import ./swaps { leads_back, Market }
 
 // All that the whole house knows of the day's pointing. `in_play` has the seats that aren't
 // settled, in order.
@@ -80,11 +82,7 @@ fn Pointing.is_ready(self) -> Bool {
 
 fn Pointing.play_round(edit self) -> Round {
   before = copy @board
-  var market = Market(@rankings, before.held)
-  for seat in before.in_play {
-    market.point(seat, @choices(seat)[0]) catch _ { panic("the list was accepted") }
-  }
-
+  market = Market(before.held, List.filled_by(before.held.size, seat => @pointed_at_by(seat)))
   @board = Board {
     dealt: before.dealt,
     held: market.settle(),
@@ -93,4 +91,9 @@ fn Pointing.play_round(edit self) -> Round {
   }
 
   Round { before, market, after: @board }
+}
+
+fn Pointing.pointed_at_by(self, seat: Int) -> Int {
+  if not @board.in_play.has(seat) { return seat }
+  @board.held.find(@choices(seat)[0]) else panic("a chore in play has an owner")
 }

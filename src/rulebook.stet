@@ -13,9 +13,13 @@ spec fn owes_move(game: Game, seat: Int) -> Bool {
     :ranking(rankings) => 0 <= seat < rankings.size and rankings[seat] is none
     :writing(teller) => seat == writer_at(game, teller.writings.size)
     :picking(_, picks) => 0 <= seat < picks.size and picks[seat] is none
-    :pointing(_, has_pointed) => has_pointed.get(seat) == false
+    :pointing(pointing) => rounds.needs_asking(pointing.board, pointing.lists, seat)
     :over => false
   }
+}
+
+spec fn is_settled(game: Game, seat: Int) -> Bool {
+  game.phase is :pointing(pointing) and not pointing.board.in_play.has(seat)
 }
 
 pub spec fn is_allowed(game: Game, seat: Int, move: Move) -> Bool {
@@ -27,10 +31,7 @@ pub spec fn is_allowed(game: Game, seat: Int, move: Move) -> Bool {
         other.flap != writing.flap and other.chore != writing.chore
       }
     :pick(_) => game.phase is :picking(_, _)
-    :point(chore) => game.phase is :pointing(market, _)
-      and 0 <= seat < game.size
-      and market.dealt.has(chore)
-      and game.rankings[seat].misery(chore) <= game.rankings[seat].misery(market.dealt[seat])
+    :point(chore) => game.phase is :pointing(pointing) and rounds.may_list(pointing, seat, [chore])
   }
 }
 
@@ -40,7 +41,7 @@ spec fn is_outcome(before: Game, seat: Int, move: Move, after: Game, events: [Ev
     :rank(ranking) => is_ranked(before, seat, ranking, after, events)
     :write(writing) => is_written(before, writing, after, events)
     :pick(pick) => is_picked(before, seat, pick, after, events)
-    :point(chore) => is_pointed(before, seat, chore, after, events)
+    :point(chore) => is_pointed(before, seat, [chore], after, events)
   }
 }
 
@@ -88,7 +89,7 @@ spec fn is_picked(before: Game, seat: Int, pick: Pick, after: Game, events: [Eve
 // Each seat is counted with its own pick, and holds the chore that its count opened. The events
 // show those counts, and nobody has pointed yet.
 spec fn is_deal(after: Game, teller: Teller, picks: [Pick?], events: [Event]) -> Bool {
-  :pointing(market, has_pointed) = after.phase else return false
+  :pointing(pointing) = after.phase else return false
   openings = events.filter_map(event => opening_in(event))
   if events.size != after.size or openings.size != after.size or picks.size != after.size {
     return false
@@ -98,48 +99,44 @@ spec fn is_deal(after: Game, teller: Teller, picks: [Pick?], events: [Event]) ->
     and (every turn, opening in openings {
       events[turn] == :dealt(counted_at(after, turn), opening)
     })
-    and (every seat, chore in market.dealt {
+    and (every seat, chore in pointing.board.dealt {
       any turn in 0..after.size {
         counted_at(after, turn) == seat
           and openings[turn].pick == picks[seat]
           and openings[turn].found.chore == chore
       }
     })
-    and (every seat, wanted in market.wants { wanted == seat })
-    and not has_pointed.has(true)
+    and rounds.is_unplayed(pointing)
 }
 
 spec fn opening_in(event: Event) -> Opening? {
   if event is :dealt(_, opening) { opening } else { none }
 }
 
-spec fn is_pointed(before: Game, seat: Int, chore: Chore, after: Game, events: [Event]) -> Bool {
-  :pointing(earlier, had_pointed) = before.phase else return false
-  owner = earlier.dealt.find(chore) else return false
-  if not 0 <= seat < before.size or after.rankings != before.rankings { return false }
-  wants = earlier.wants.with_item_at(seat, owner)
-  has_pointed = had_pointed.with_item_at(seat, true)
-  if has_pointed.has(false) {
-    :pointing(market, now) = after.phase else return false
-    return market.dealt == earlier.dealt
-      and market.wants == wants
-      and now == has_pointed
-      and after.days == before.days
-      and events.is_empty()
+// Only this seat's list changes. Then rounds are played until somebody needs asking or the day
+// ends.
+spec fn is_pointed(before: Game, seat: Int, list: [Chore], after: Game, events: [Event]) -> Bool {
+  :pointing(earlier) = before.phase else return false
+  if not 0 <= seat < earlier.lists.size or after.rankings != before.rankings { return false }
+  lists = earlier.lists.with_item_at(seat, list)
+  if after.phase is :pointing(now) {
+    if now.lists != lists or after.days != before.days { return false }
+    if events.is_empty() { return now.board == earlier.board }
+    [:rounds_played(played)] = events else return false
+    return not played.is_empty() and rounds.is_played_out(lists, earlier.board, played, now.board)
   }
 
-  [:day_ended(market), ..] = events else return false
-  market.rankings == before.rankings
-    and market.dealt == earlier.dealt
-    and market.wants == wants
-    and is_evening(before, market, after, events)
+  [:rounds_played(played), :day_ended(board), ..] = events else return false
+  rounds.is_played_out(lists, earlier.board, played, board)
+    and board.in_play.size < 2
+    and is_evening(before, board, after, events[1..])
 }
 
-// The day that's recorded is this market's once it's settled, and the earlier days are kept.
-spec fn is_evening(before: Game, market: Market, after: Game, events: [Event]) -> Bool {
+// The day that's recorded is what's held after the last round, and the earlier days are kept.
+spec fn is_evening(before: Game, board: Board, after: Game, events: [Event]) -> Bool {
   [first, second] = events else return false
-  after.days == before.days + [market.settle()]
-    and first == :day_ended(market)
+  after.days == before.days + [board.held]
+    and first == :day_ended(board)
     and if after.days.size == 7 { second is :week_ended } else { is_morning(after, second) }
 }
 

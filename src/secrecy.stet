@@ -18,9 +18,10 @@ pub spec fn look_alike(a: Game, b: Game, seat: Int) -> Bool {
     :picking(x, x_picks) => b.phase is :picking(y, y_picks)
       and tellers_look_alike(a, x, y, seat)
       and same_are_in(x_picks, y_picks)
-    :pointing(x, x_has_pointed) => b.phase is :pointing(y, y_has_pointed)
-      and x.dealt == y.dealt
-      and x_has_pointed == y_has_pointed
+    // Of the others' lists, you only know who is being asked.
+    :pointing(x) => b.phase is :pointing(y) and x.board == y.board and every each in 0..a.size {
+      rounds.needs_asking(x.board, x.lists, each) == rounds.needs_asking(y.board, y.lists, each)
+    }
     :over => b.phase is :over
       and every each in 0..a.size { misery_so_far(a, each) == misery_so_far(b, each) }
   }
@@ -31,7 +32,7 @@ pub spec fn same_own_move(a: Game, b: Game, seat: Int) -> Bool {
   match (a.phase, b.phase) {
     (:ranking(x), :ranking(y)) => x.get(seat) == y.get(seat)
     (:picking(_, x), :picking(_, y)) => x.get(seat) == y.get(seat)
-    (:pointing(x, _), :pointing(y, _)) => x.wants.get(seat) == y.wants.get(seat)
+    (:pointing(x), :pointing(y)) => x.lists.get(seat) == y.lists.get(seat)
     else => true
   }
 }
@@ -54,17 +55,14 @@ spec fn tellers_look_alike(game: Game, x: Teller, y: Teller, seat: Int) -> Bool 
 }
 
 // The same for two events. Game.play's claims say that :dealt only comes once every pick is in,
-// :day_ended once everyone has pointed, and :week_ended after the seventh day.
+// :rounds_played once nobody needs asking, and :week_ended after the seventh day. A round only has
+// what each pointed at, and none of the rest of their lists.
 spec fn events_look_alike(x: Event, y: Event, seat: Int) -> Bool {
   match x {
     :moved(mover, move) => y is :moved(same, other)
       and same == mover
       and if mover == seat { move == other } else { moves_look_alike(move, other) }
-    :day_ended(market) => y is :day_ended(other)
-      and market.dealt == other.dealt
-      and market.wants == other.wants
-      and market.rankings.get(seat) == other.rankings.get(seat)
-    :day_began(_) | :dealt(_, _) | :week_ended => x == y
+    :day_began(_) | :dealt(_, _) | :rounds_played(_) | :day_ended(_) | :week_ended => x == y
   }
 }
 

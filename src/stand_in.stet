@@ -23,9 +23,9 @@ pub fn choose_move(game: Game, seat: Int, edit rng: random.Rng) -> Move {
       :write(Writing { flap: teller.blank_flaps()[0], chore })
     }
     :picking(_, _) => :pick(Pick { word: "absent", number: rng.between(1, flap_count) })
-    :pointing(market, _) => {
-      best = market.dealt.min_by(chore => market.rankings[seat].misery(chore))
-      :point(best else panic("everyone has been dealt a chore"))
+    :pointing(pointing) => {
+      best = pointing.board.chores_in_play().min_by(chore => pointing.rankings[seat].misery(chore))
+      :point(best else panic("their own chore is in play"))
     }
     :over => panic("a finished game waits for nobody")
   }

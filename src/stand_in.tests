@@ -41,16 +41,23 @@ test "a stand-in's ranking and number can't be foreseen" {
   expect Set.of(numbers).size == 8
 }
 
-test "a stand-in points at the housemate's best chore" {
+test "a stand-in points at the housemate's best chore in play" {
   var game = after_first_writing(), rng = random.new(1)
-  while game.phase is not :pointing(_, _) {
+  while game.phase is not :pointing(_) {
     for seat in 0..3 {
-      if game.phase is :pointing(_, _) or not game.is_waiting_for(seat) { continue }
+      if game.phase is :pointing(_) or not game.is_waiting_for(seat) { continue }
       _ = game.play(seat, choose_move(game, seat, edit rng))
     }
   }
 
-  :pointing(market, _) = game.phase else panic("it's time to point")
-  best = Chore.all.first_where(chore => market.dealt.has(chore)) else panic("three were dealt")
-  expect choose_move(game, each(0..3), edit rng) == :point(best)
+  :pointing(pointing) = copy game.phase else panic("it's time to point")
+  [best, next, _] = Chore.all.filter(chore => pointing.board.dealt.has(chore)) else panic("3 dealt")
+  for seat in 0..3 {
+    expect choose_move(game, seat, edit rng) == :point(best)
+    _ = game.play(seat, :point(best))
+  }
+
+  // Whoever had it is settled.
+  expect game.awaited_seats().size == 2
+  for seat in game.awaited_seats() { expect choose_move(game, seat, edit rng) == :point(next) }
 }

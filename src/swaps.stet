@@ -1,59 +1,30 @@
-// After the deal, everyone points at a chore, and each closed circle of pointing is swapped.
+// In one round, everyone points at a chore, and each closed circle of pointing is swapped.
 // Housemates are named by their seats, which index every list here.
-import ./chores { Chore, Ranking }
-import ./refusal { Refusal }
+import ./chores { Chore }
 
-// `wants` has the seat that each housemate points at, which is their own until they point.
-pub type Market {
-  pub readonly rankings: List<Ranking>,
-  pub readonly dealt: List<Chore>,
-  pub readonly wants: List<Int>,
-}
-  claim @rankings.size == @dealt.size == @wants.size
-  claim @dealt.all_distinct(chore => chore)
-  claim every seat, wanted in @wants {
-    0 <= wanted < @dealt.size
-      and @rankings[seat].misery(@dealt[wanted]) <= @rankings[seat].misery(@dealt[seat])
-  }
+// `held` has each housemate's chore before the swaps, and `wants` the seat that they point at.
+pub type Market { pub readonly held: List<Chore>, pub readonly wants: List<Int> }
+  claim @held.size == @wants.size
+  claim @held.all_distinct(chore => chore)
+  claim every wanted in @wants { 0 <= wanted < @held.size }
 
-pub fn Market.new(rankings: [Ranking], dealt: [Chore]) -> Market {
-  require rankings.size == dealt.size
-  proved require dealt.all_distinct(chore => chore)
-  claim result.rankings == rankings and result.dealt == dealt
-  claim every seat, wanted in result.wants { wanted == seat }
+pub fn Market.new(held: [Chore], wants: [Int]) -> Market {
+  proved require held.size == wants.size, held.all_distinct(chore => chore)
+  proved require every wanted in wants { 0 <= wanted < held.size }
+  claim result.held == held and result.wants == wants
 
-  Market { rankings, dealt, wants: List.filled_by(dealt.size, seat => seat) }
-}
-
-// Pointing at your own chore keeps it.
-pub fn Market.point(edit self, seat: Int, chore: Chore) fails Refusal {
-  require 0 <= seat < @dealt.size
-  claim succeeds
-    == (@dealt.has(chore) and @rankings[seat].misery(chore) <= @rankings[seat].misery(@dealt[seat]))
-  claim if succeeds { @dealt[@wants[seat]] == chore } else { @wants == old @wants }
-  claim every other, wanted in @wants { other == seat or wanted == (old @wants)[other] }
-  claim @dealt == old @dealt and @rankings == old @rankings
-
-  owner = @dealt.find(chore) else fail Refusal.not_dealt
-  ranking = @rankings[seat]
-  if ranking.misery(chore) > ranking.misery(@dealt[seat]) { fail Refusal.ranked_worse }
-  @wants[seat] = owner
+  Market { held, wants }
 }
 
 // Returns each housemate's chore once the circles have been swapped.
 pub fn Market.settle(self) -> List<Chore> {
-  // Every chore dealt still has exactly one owner.
-  claim result.size == @dealt.size and result.all_distinct(chore => chore)
-  claim every chore in @dealt { result.has(chore) }
+  // Every chore still has exactly one owner.
+  claim result.size == @held.size and result.all_distinct(chore => chore)
+  claim every chore in @held { result.has(chore) }
 
-  // Nobody is left with a chore that they ranked worse.
+  // Those in a circle get what they pointed at, and the others keep what they had.
   claim every seat, chore in result {
-    @rankings[seat].misery(chore) <= @rankings[seat].misery(@dealt[seat])
-  }
-
-  // Those in a circle get what they pointed at, and the others keep what they were dealt.
-  claim every seat, chore in result {
-    chore == @dealt[if leads_back(@wants, seat) { @wants[seat] } else { seat }]
+    chore == @held[if leads_back(@wants, seat) { @wants[seat] } else { seat }]
   }
 
   givers = List.filled_by(@wants.size, seat => giver(@wants, seat))
@@ -64,9 +35,9 @@ pub fn Market.settle(self) -> List<Chore> {
     circles_are_closed(@wants, b, a)
   }
 
-  held = givers.map(seat => @dealt[seat])
-  proof pigeonhole(held, chore => chore, @dealt)
-  held
+  swapped = givers.map(seat => @held[seat])
+  proof pigeonhole(swapped, chore => chore, @held)
+  swapped
 }
 
 // Lists each circle of two or more once, from its lowest seat. Each seat points at the next.
@@ -77,7 +48,7 @@ pub fn Market.circles(self) -> List<List<Int>> {
 
   // You're shown in a circle exactly if your chore changes.
   claim every seat, chore in @settle() {
-    (chore != @dealt[seat]) == any circle in result { circle.has(seat) }
+    (chore != @held[seat]) == any circle in result { circle.has(seat) }
   }
 
   var circles = List<List<Int>>()

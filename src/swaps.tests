@@ -1,14 +1,5 @@
-// Seat i is dealt chore i, which it hates most, and points at the seat in `wants`.
-fn market_of(wants: [Int]) -> Market {
-  dealt = Chore.all[..wants.size]
-  rankings = dealt.map(own => {
-    Ranking.of(Chore.all.filter(chore => chore != own) + [own]) else panic("that's every chore")
-  })
-
-  var market = Market(rankings, dealt)
-  for seat, wanted in wants { market.point(seat, dealt[wanted]) }
-  market
-}
+// Seat i holds chore i, and points at the seat in `wants`.
+fn market_of(wants: [Int]) -> Market { Market(Chore.all[..wants.size], wants) }
 
 test "two circles are swapped, and those who point into one from outside keep their chores" {
   market = market_of([1, 2, 0, 0, 5, 4, 6, 3])
@@ -20,14 +11,6 @@ test "a circle can take in the whole house" {
   market = market_of([7, 0, 1, 2, 3, 4, 5, 6])
   expect market.circles() == [[0, 7, 6, 5, 4, 3, 2, 1]]
   expect market.settle().map(chore => Int(chore)) == market.wants
-}
-
-test "pointing at a worse chore, or at one that wasn't dealt, is refused" {
-  ranking = Ranking.of(Chore.all) else panic("that's every chore")
-  var market = Market(List.filled(3, ranking), [:bins, :dishes, :toilet])
-  expect market.point(1, :toilet) fails :ranked_worse
-  expect market.point(1, :cooking) fails :not_dealt
-  expect market.settle() == [:bins, :dishes, :toilet]
 }
 
 // The model finds the circles another way: it sends away anyone who isn't pointed at, until

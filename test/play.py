@@ -48,14 +48,15 @@ class Player:
         if line.startswith("> In secret: pick"):
             return f"pick {'a' * self.word_length} {self.rng.randint(1, 8)}"
         if line.startswith("> In secret: point"):
-            return f"point {self.favorite(self.dealt.values())}"
+            return f"point {self.favorite(self.held[name] for name in self.in_play)}"
 
     def favorite(self, chores):
         return min(chores, key=self.ranking.index)
 
     def observe(self, line):
         if line.startswith("==="):
-            self.dealt, self.wants, self.written = {}, {}, {}
+            self.dealt, self.held, self.wants, self.written = {}, {}, {}, {}
+            self.in_play = set()
             self.fold = [(self.days + i) % 8 + 1 for i in range(8)]
         elif line.startswith("Left to write"):
             self.unwritten = re.findall(r"(\w+) \d", line)
@@ -69,25 +70,36 @@ class Player:
             assert self.opened == int(m[4]), line
         elif m := re.fullmatch(r'".*" (\w+) gets (\w+)\.', line):
             assert self.written.get(self.opened, m[2]) == m[2], line
-            self.dealt[m[1]] = m[2]
+            self.dealt[m[1]] = self.held[m[1]] = m[2]
+            self.in_play.add(m[1])
         elif m := re.fullmatch(r"(\w+) (?:keeps|points at (\w+)'s) \w+", line):
             self.wants[m[1]] = m[2] or m[1]
+        elif line.startswith("Still in play"):
+            self.play_round()
+            assert len(self.in_play) >= 2, line
+            still = dict(re.findall(r"(\w+) has (\w+)", line))
+            assert still == {name: self.dealt[name] for name in self.in_play}, line
         elif line.startswith("Today"):
+            self.play_round()
             self.check_day(dict(re.findall(r"(\w+) does (\w+)", line)))
         elif m := re.fullmatch(r"(\d+) #+ (\w+)", line):
             self.totals[m[2]] = int(m[1])
 
+    def play_round(self):
+        assert set(self.wants) == self.in_play
+        in_circles = self.in_play
+        for _ in self.wants:
+            in_circles = {self.wants[name] for name in in_circles}
+        for name in in_circles:
+            self.held[name] = self.dealt[self.wants[name]]
+        self.in_play, self.wants = self.in_play - in_circles, {}
+
     def check_day(self, held):
+        assert held == self.held and len(self.in_play) < 2
         assert len(set(held.values())) == self.size
         assert sorted(held.values()) == sorted(self.dealt.values())
         mine = held[self.name]
         assert self.ranking.index(mine) <= self.ranking.index(self.dealt[self.name])
-
-        in_circles = set(self.wants)
-        for _ in self.wants:
-            in_circles = {self.wants[name] for name in in_circles}
-        for name, wanted in self.wants.items():
-            assert held[name] == self.dealt[wanted if name in in_circles else name]
 
         self.misery += self.ranking.index(mine) + 1
         self.days += 1

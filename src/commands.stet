@@ -26,7 +26,8 @@ pub const help_text = """
     rank CHORE...     rank all eight chores, least hated first
     write CHORE FLAP  on your turn, hide a chore under a flap
     pick WORD NUMBER  choose your count: a step for each letter, then NUMBER more
-    point CHORE       ask for a chore you'd rather have, or keep your own
+    point CHORE...    ask for a chore you'd rather have, or keep your own
+                      You may give several, best first, for the rounds to come.
     say MESSAGE       talk to your housemates
     look              see where things stand
     skip NAME         have a stand-in play for someone who has wandered off
@@ -82,8 +83,8 @@ fn parse_move(words: [Str]) -> Move fails Refusal {
       :pick(Pick { word, number: parse_flap(number) else fail Refusal.pick_usage })
     }
     ["pick", ..] => fail Refusal.pick_usage
-    ["point", chore] => :point(parse_chore(chore))
-    ["point", ..] => fail Refusal.point_usage
+    ["point", _, ..] => :point(words[1..].map(word => parse_chore(word)))
+    ["point"] => fail Refusal.point_usage
     else => fail Refusal.unknown_command
   }
 }

@@ -41,8 +41,16 @@ test "chores can be shortened, and set apart by commas" {
   expect parse("rank v, toi,shopping l i d c b") is :act(:play(:rank(ranking)))
     and ranking.order == Chore.all.reversed()
   expect parse("write Dish 8") == :act(:play(:write(Writing { flap: 8, chore: :dishes })))
-  expect parse("point t") == :act(:play(:point(:toilet)))
+  expect parse("point t") == :act(:play(:point([:toilet])))
   expect parse("point toilets") fails :no_such_chore
+}
+
+test "point takes one or more chores, set apart as in a ranking" {
+  expect parse("point {each("c i l", "c, i, l", "Cook,iron laundry,")}")
+    == :act(:play(:point([:cooking, :ironing, :laundry])))
+  expect parse(each("point", "point ,")) fails :point_usage
+  expect parse("point c x") fails :no_such_chore
+  expect help_text.contains("You may give several")
 }
 
 test "a ranking needs each chore once" {

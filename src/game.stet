@@ -13,7 +13,7 @@ pub const days_in_week = 7
 
 pub type HouseSize = Int where min_housemates <= it <= max_housemates
 
-pub type Move = rank(Ranking) | write(Writing) | pick(Pick) | point(Chore)
+pub type Move = rank(Ranking) | write(Writing) | pick(Pick) | point(List<Chore>)
 
 // Writing goes by turns. In the other phases everyone moves in secret, and may change their move
 // until the last one is in.
@@ -90,7 +90,8 @@ pub fn Game.is_waiting_for(self, seat: Int) -> Bool {
   }
 }
 
-// The ranking, pick or pointing that this seat has made, and may still change.
+// The ranking or pick that this seat has made, or what's left of its list. It may still change
+// them.
 pub fn Game.pending_move(self, seat: Int) -> Move? {
   require 0 <= seat < @size
   claim (result is none)
@@ -99,7 +100,10 @@ pub fn Game.pending_move(self, seat: Int) -> Move? {
   match @phase {
     :ranking(rankings) => :rank(try rankings[seat])
     :picking(_, picks) => :pick(try picks[seat])
-    :pointing(pointing) => :point(try pointing.choices(seat).first())
+    :pointing(pointing) => {
+      choices = pointing.choices(seat)
+      if choices.is_empty() { none } else { :point(choices) }
+    }
     :writing(_) | :over => none
   }
 }
@@ -159,7 +163,7 @@ pub fn Game.play(edit self, seat: Int, move: Move) -> List<Event> fails Refusal 
     :rank(ranking) => @rank(seat, ranking)
     :write(writing) => @write(seat, writing)
     :pick(pick) => @pick(seat, pick)
-    :point(chore) => @point(seat, [chore])
+    :point(list) => @point(seat, list)
   }
 
   [Event.moved(seat, move)] + events

@@ -25,9 +25,9 @@ test "a day goes from writing to the deal, the swaps and the next morning" {
   _ = game.play(2, :pick(Pick { word: "red", number: 1 }))
   expect game.phase is :pointing(pointing) and pointing.board.dealt == [:vacuuming, :bins, :ironing]
 
-  _ = game.play(0, :point(:bins))
-  _ = game.play(2, :point(:bins))
-  expect game.play(1, :point(:vacuuming))
+  _ = game.play(0, :point([:bins]))
+  _ = game.play(2, :point([:bins]))
+  expect game.play(1, :point([:vacuuming]))
     is [:moved(1, _), :rounds_played([_]), :day_ended(_), :day_began(1)]
   expect game.days == [[:bins, :vacuuming, :ironing]]
   expect [0, 1, 2].map(seat => game.total_misery(seat)) == [1, 1, 4]
@@ -40,7 +40,7 @@ test "a move out of turn or out of phase changes nothing" {
   expect game.play(1, :write(Writing { flap: 1, chore: :bins })) fails :not_your_turn
   expect game.play(0, :rank(ranking_of(Chore.all))) fails :wrong_phase
   expect game.play(0, :pick(Pick { word: "red", number: 1 })) fails :wrong_phase
-  expect game.play(0, :point(:bins)) fails :wrong_phase
+  expect game.play(0, :point([:bins])) fails :wrong_phase
   expect game == ranked_game()
 }
 
@@ -52,7 +52,7 @@ fn random_move(game: Game, edit rng: random.Rng) -> Move {
     :ranking(_) => :rank(ranking_of(order))
     :writing(_) => :write(Writing { flap: rng.between(1, 8), chore: order[0] })
     :picking(_, _) => :pick(Pick { word: "x".repeat(rng.between(1, 9)), number: rng.between(1, 8) })
-    :pointing(_) | :over => :point(order[0])
+    :pointing(_) | :over => :point(order[..rng.between(1, 3)])
   }
 }
 
@@ -60,7 +60,7 @@ fn random_move(game: Game, edit rng: random.Rng) -> Move {
 test "any week has seven fair days, and the least miserable win" (size: HouseSize, seed: Int) {
   var game = Game(size), rng = random.new(seed), days = 0, totals = List.filled(size, 0)
   var orders = Map<Int, List<Chore>>(), picks = Map<Int, Pick>(), under = Map<Int, Chore>()
-  var dealt = Map<Int, Chore>(), pointed = Map<Int, Chore>()
+  var dealt = Map<Int, Chore>(), lists = Map<Int, List<Chore>>(), pointed = Map<Int, Chore>()
   while game.phase is not :over {
     before = copy game
     events = game.play(rng.below(size), random_move(before, edit rng)) catch _ {
@@ -73,7 +73,7 @@ test "any week has seven fair days, and the least miserable win" (size: HouseSiz
         :moved(seat, :rank(ranking)) => orders[seat] = ranking.order
         :moved(_, :write(writing)) => under[writing.flap] = writing.chore
         :moved(seat, :pick(pick)) => picks[seat] = pick
-        :moved(seat, :point(chore)) => pointed[seat] = chore
+        :moved(seat, :point(list)) => lists[seat] = list
         :day_began(day) => expect day == days
         :dealt(seat, opening) => {
           expect opening.pick == picks[seat] and opening.found.chore == under[opening.found.flap]
@@ -82,7 +82,9 @@ test "any week has seven fair days, and the least miserable win" (size: HouseSiz
         :rounds_played(played) => {
           for round in played {
             for seat in round.before.in_play {
-              expect round.market.held[round.market.wants[seat]] == pointed[seat]
+              pointed[seat] = round.market.held[round.market.wants[seat]]
+              expect lists[seat].first_where(chore => round.before.chores_in_play().has(chore))
+                == pointed[seat]
             }
           }
         }
@@ -95,6 +97,7 @@ test "any week has seven fair days, and the least miserable win" (size: HouseSiz
             totals[seat] += place + 1
           }
 
+          lists.clear()
           days += 1
         }
         :week_ended => expect days == 7

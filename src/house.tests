@@ -109,7 +109,7 @@ fn Twins.compare(edit self) {
 
   chore = Chore.all[@rng.below(8)]
   writing = Writing { flap: @rng.between(1, 8), chore }
-  moves: List<Move> = [:rank(@any_ranking()), :write(writing), :pick(@any_pick()), :point(chore)]
+  moves: List<Move> = [:rank(@any_ranking()), :write(writing), :pick(@any_pick()), :point([chore])]
   expect @houses[0].probe(@watcher, moves, @now) == @houses[1].probe(@watcher, moves, @now)
 }
 
@@ -168,7 +168,7 @@ fn Twins.move_in_secret(edit self, finals: [List<Move>]) {
       } else {
         @play(seat, [0, 1].map(world => match finals[seat][world] {
           :rank(_) => Move.rank(@any_ranking())
-          :point(_) => Move.point(@any_wish(seat, [world]))
+          :point(_) => Move.point([@any_wish(seat, [world])])
           :pick(_) | :write(_) => Move.pick(@any_pick())
         }))
       }
@@ -237,10 +237,12 @@ fn Twins.final_picks(edit self) -> List<Pick> {
 
 fn Twins.point(edit self) {
   size = @game(0).size
-  @move_in_secret(List.filled_by(size, seat => List.filled(2, Move.point(@any_wish(seat, [0, 1])))))
+  @move_in_secret(List.filled_by(size, seat => List.filled(2, Move.point([
+    @any_wish(seat, [0, 1]),
+  ]))))
   while @houses[0].game?.phase is some(:pointing(_)) {
     seat = @rng.choice(@game(0).awaited_seats()) else panic("somebody is asked")
-    @play(seat, List.filled(2, Move.point(@any_wish(seat, [0, 1]))))
+    @play(seat, List.filled(2, Move.point([@any_wish(seat, [0, 1])])))
   }
 }
 

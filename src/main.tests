@@ -392,12 +392,15 @@ const quartet: List<Str> = ["ann", "bob", "cat", "dan"]
 // `seats` has the names round the table, and `rejoins` is in the order of `quartet`.
 data Monday { seats: List<Text>, rejoins: List<Text> }
 
+fn seats_in(news: Str) -> List<Text> {
+  round = (news.cut_text("Round the table: ").1 else panic("there are no seats")).cut('.').0
+  round.split_text(", ").map(name => Text(name))
+}
+
 // Four rank alike, and write the chores in alphabetical order under flaps 1 to 8.
 fn play_until_picking() -> Monday {
   rejoins = move_in("flat", quartet)
-  news = send("ann", "start\n")
-  round = (news.cut_text("Round the table: ").1 else panic("there are no seats")).cut('.').0
-  seats = round.split_text(", ").map(name => Text(name))
+  seats = seats_in(send("ann", "start\n"))
   for name in seats { _ = send(name, "rank b c d i l s t v\n") }
   for turn, initial in ["b", "c", "d", "i", "l", "s", "t"] {
     _ = send(seats[turn % 4], "write {initial} {turn + 1}\n")
@@ -479,6 +482,219 @@ test "someone who missed the deal is told who holds what" with scenarios {
     reply = send("bob", monday.rejoins[1])
     expect reply.contains(monday.deal_line()) and reply.contains("\n> In secret: point CHORE.")
     expect not reply.contains("You point at")
+  })
+}
+
+// Four play under other names, and go by ann, bob, cat and dan here, in the order of their seats.
+// `players` and `rejoins` are in that order too.
+data Flat { players: List<Text>, rejoins: List<Text> }
+
+// Ann has been dealt cooking, bob laundry, cat vacuuming and dan ironing.
+fn Flat.new(house: Str = "flat") -> Flat {
+  names = List.filled_by(4, i => "{house}p{i}")
+  rejoins = move_in(house, names.map(name => name[..]))
+  players = seats_in(send(names[0], "start\n"))
+  flat = Flat {
+    players,
+    rejoins: players.map(name => rejoins[names.find(name) else panic("they joined")]),
+  }
+
+  orders = ["c i l v b d s t", "c v i l b d s t", "c i l v b d s t", "c l v i b d s t"]
+  for seat, name in quartet { flat.ask(name, "rank {orders[seat]}") }
+  for turn in 0..7 {
+    flat.ask(quartet[turn % 4], "write {Chore.all[turn].name} {turn + 1}")
+  }
+
+  for name in quartet { flat.ask(name, "pick red 1") }
+  for name in quartet { _ = flat.news(name) }
+  flat
+}
+
+fn Flat.player(self, name: Str) -> Text { @players[quartet.find(name) else panic("who's that?")] }
+
+// Returns what has arrived since this housemate last read.
+fn Flat.news(self, name: Str) -> Text { @renamed(receive(@player(name))) }
+
+// Returns the reply, without any earlier news.
+fn Flat.ask(self, name: Str, line: Str) -> ignorable Text {
+  _ = @news(name)
+  @renamed(send(@player(name), "{line}\n"))
+}
+
+fn Flat.renamed(self, text: Str) -> Text {
+  var renamed = Text(text)
+  for seat, player in @players { renamed = renamed.replace(player, quartet[seat]) }
+  renamed
+}
+
+// Each points in turn, from ann. Returns dan's reply.
+fn Flat.point(self, lists: [Str]) -> ignorable Text {
+  for seat in 0..3 { @ask(quartet[seat], "point {lists[seat]}") }
+  @ask("dan", "point {lists[3]}")
+}
+
+const three_in_play = "Still in play: bob has laundry, cat has vacuuming, dan has ironing.\n"
+
+const circle_of_three = """
+  Round 2!
+      bob points at cat's vacuuming
+      cat points at dan's ironing
+      dan points at bob's laundry
+  A circle closes: bob -> cat -> dan -> bob.
+  Today ann does cooking, bob does vacuuming, cat does ironing, dan does laundry.
+  """
+
+test "those who miss a circle point again" with scenarios {
+  with_server(() => {
+    flat = Flat()
+    flat.point(["cooking"; 4])
+    expect flat.news("ann").ends_with("""
+      Everyone points!
+          ann keeps cooking
+          bob points at ann's cooking
+          cat points at ann's cooking
+          dan points at ann's cooking
+      {three_in_play}
+      """)
+    expect flat.news("bob").ends_with("""
+      {three_in_play}You have laundry, for 4 misery. You'd rather have: vacuuming 2, ironing 3.
+      > In secret: point CHORE. You may give several, best first. To keep yours, point laundry.
+
+      """)
+
+    flat.ask("bob", "point vacuuming")
+    flat.ask("cat", "point ironing")
+    expect flat.ask("dan", "point laundry").contains("{circle_of_three}\nYour misery is 2 today")
+    for name in trio {
+      expect flat.news(name).contains("Your misery is {if name == "ann" { 1 } else { 2 }} today")
+    }
+  })
+}
+
+test "with next choices, rounds follow at once, and unused choices stay secret" with scenarios {
+  with_server(() => {
+    told = [("barn", "c, i, l", "c l v"), ("flat", "c i", "c l")].map(((house, cats, dans)) => {
+      flat = Flat(house)
+      flat.ask("ann", "point c")
+      flat.ask("bob", "point c v")
+      rest = if house == "barn" { ", then laundry" } else { "" }
+      expect flat.ask("cat", "point {cats}") == "You point at cooking, then ironing{rest}.\n"
+      news = [flat.ask("dan", "point {dans}")] + trio.map(name => flat.news(name))
+      for seat, each in news {
+        expect each.contains("{three_in_play}{circle_of_three}")
+          and not each.contains("point CHORE")
+        expect each.contains("Your misery is {if seat == 1 { 1 } else { 2 }} today")
+      }
+
+      news[1]
+    })
+
+    expect told[0] == told[1]
+  })
+}
+
+test "only someone whose list has run out is asked, or can be skipped" with scenarios {
+  with_server(() => {
+    flat = Flat()
+    wait(3m)
+    expect flat.point(["cooking", "vacuuming", "cooking", "laundry"]).ends_with(three_in_play)
+    for name in trio { expect flat.news(name).contains("\n>") == (name == "cat") }
+
+    expect flat.ask("ann", "point cooking") == "Sorry, you're settled for today.\n"
+    expect flat.ask("cat", "point cooking") == "Sorry, that chore is no longer in play.\n"
+    expect flat.ask("ann", "skip {flat.player("bob")}").contains("the game is waiting for")
+    expect flat.ask("ann", "skip {flat.player("cat")}").contains("gets two minutes")
+
+    news = flat.ask("cat", "point laundry")
+    expect news.contains("""
+      A circle closes: bob -> cat -> bob.
+      Today ann does cooking, bob does vacuuming, cat does laundry, dan does ironing.
+      """)
+    expect not news.contains("Round 3")
+  })
+}
+
+test "a list can be replaced while a round waits" with scenarios {
+  with_server(() => {
+    flat = Flat()
+    flat.point(["cooking", "vacuuming", "cooking", "laundry"])
+    expect flat.ask("bob", "point ironing") == "You point at ironing.\n"
+    expect flat.ask("cat", "point laundry").contains("""
+      A circle closes: bob -> dan -> bob.
+      Today ann does cooking, bob does ironing, cat does vacuuming, dan does laundry.
+      Your misery is 4 today
+      """)
+    for (name, misery) in [("ann", 1), ("bob", 3), ("dan", 2)] {
+      expect flat.news(name).contains("Your misery is {misery} today")
+    }
+  })
+}
+
+test "replacing a list is an interruption, and doesn't restart the two minutes" with scenarios {
+  with_server(() => {
+    flat = Flat()
+    flat.point(["cooking", "vacuuming", "cooking", "laundry"])
+    wait(100s)
+    replies = flat.ask("bob", "{"point i\n".repeat(8)}point v")
+    expect replies.starts_with(
+      "{"You point at ironing.\n".repeat(8)}Sorry, that's too much at once."
+    )
+    wait(20s)
+    expect flat.ask("ann", "skip {flat.player("cat")}").contains("    bob points at dan's ironing")
+  })
+}
+
+test "a refused list leaves the earlier one, and a day without a circle says so once"
+    with scenarios {
+  with_server(() => {
+    flat = Flat()
+    flat.ask("bob", "point c l")
+    expect flat.ask("bob", "point v v") == "Sorry, a chore may only be on your list once.\n"
+    expect flat.ask("bob", "point c bins") == "Sorry, nobody was dealt that chore today.\n"
+    expect flat.ask("bob", "point l c")
+      == "Sorry, your own chore may only come last on your list.\n"
+    expect flat.ask("bob", "look").contains("\nYou point at cooking, then laundry.\n")
+    expect flat.ask("ann", "point ironing") == "Sorry, you ranked that chore worse than your own.\n"
+
+    flat.ask("ann", "point c")
+    flat.ask("cat", "point c v")
+    news = flat.ask("dan", "point c i")
+    expect news.count("nobody escapes") == 1 and news.contains("""
+      Round 2!
+          bob keeps laundry
+          cat keeps vacuuming
+          dan keeps ironing
+      No circle closes, so nobody escapes.
+      Today
+      """)
+  })
+}
+
+test "a stand-in leaves a list alone until it runs out" with scenarios {
+  with_server(() => {
+    flat = Flat()
+    flat.ask("bob", "point c i")
+    for name in ["bob", "cat", "dan"] { flat.ask(name, "quit") }
+    expect flat.ask("ann", "point cooking").contains("""
+      Round 2!
+          bob points at dan's ironing
+          cat points at dan's ironing
+          dan points at bob's laundry
+      A circle closes: bob -> dan -> bob.
+      Today ann does cooking, bob does ironing, cat does vacuuming, dan does laundry.
+      """)
+  })
+}
+
+test "when all give their lists at once, each round is played once" with scenarios {
+  with_server(() => {
+    flat = Flat()
+    lines = ["point c\n", "point c v\n", "point c i l\n", "point c l v\n"]
+    replies = simulate(only: [], () => tasks.map_index(4, i => send(flat.players[i], lines[i])))
+    for reply in replies {
+      expect reply.count("Everyone points!") == 1
+        and flat.renamed(reply).count(circle_of_three) == 1
+    }
   })
 }
 

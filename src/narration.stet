@@ -35,7 +35,7 @@ fn own_move(move: Move) -> Text {
     :rank(ranking) => "Your misery for each chore: {with_misery(ranking.order, ranking)}."
     :write(writing) => "You write {writing.chore.name} under flap {writing.flap}."
     :pick(pick) => "You pick {pick.word} and {pick.number}."
-    :point(chore) => "You point at {chore.name}."
+    :point(list) => "You point at {list.map(chore => chore.name).join(", then ")}."
   }
 }
 
@@ -194,7 +194,7 @@ fn pointing_prompt(board: Board, seat: Int, ranking: Ranking) -> Text {
 
   """
     You have {own.name}, for {ranking.misery(own)} misery. {wishes}
-    > In secret: point CHORE. To keep yours, point {own.name}.
+    > In secret: point CHORE. You may give several, best first. To keep yours, point {own.name}.
     """
 }
 

@@ -18,7 +18,7 @@ fn monday() -> List<(Int, Move)> {
   moves.push((0, :pick(Pick { word: "blue", number: 2 })))
   moves.push((1, :pick(Pick { word: "pink", number: 1 })))
   moves.push((2, :pick(Pick { word: "red", number: 1 })))
-  moves + [(0, Move.point(:bins)), (1, Move.point(:vacuuming)), (2, Move.point(:ironing))]
+  moves + [(0, Move.point([:bins])), (1, Move.point([:vacuuming])), (2, Move.point([:ironing]))]
 }
 
 // All that a seat is told of these moves, and every prompt that it gets.
@@ -91,7 +91,7 @@ test "you're told your own moves in full" {
 
 test "an evening without a circle leaves the deal as it was" {
   var moves = monday()
-  moves[14].1 = :point(:bins)
+  moves[14].1 = :point([:bins])
   expect story(moves, 0).contains("""
     No circle closes, so nobody escapes.
     Today ann does vacuuming, bob does bins, zoë does ironing.
@@ -101,8 +101,8 @@ test "an evening without a circle leaves the deal as it was" {
 
 // All point at bins, which bob keeps. Then zoë keeps ironing, and ann is left alone.
 fn two_rounds() -> List<(Int, Move)> {
-  first = List.filled_by(3, seat => (seat, Move.point(:bins)))
-  monday()[..13] + first + [(0, Move.point(:ironing)), (2, Move.point(:ironing))]
+  first = List.filled_by(3, seat => (seat, Move.point([:bins])))
+  monday()[..13] + first + [(0, Move.point([:ironing])), (2, Move.point([:ironing]))]
 }
 
 test "a round ends with who is still in play, and the next prompt only offers their chores" {
@@ -194,7 +194,7 @@ fn quiet_week(orders: [List<Chore>]) -> List<(Int, Move)> {
 
     for seat in 0..3 { moves.push((seat, :pick(Pick { word: "a", number: 1 }))) }
     for turn in 0..3 {
-      moves.push(((day + 2 - turn) % 3, :point(Chore.all[2 * turn + 1])))
+      moves.push(((day + 2 - turn) % 3, :point([Chore.all[2 * turn + 1]])))
     }
   }
 
@@ -253,5 +253,5 @@ test "what's under a flap that stays closed is secret" {
 test "a pick or a pointing is secret until the last is in" (pick: Pick) {
   moves = monday()
   expect story(moves[..10] + [(2, Move.pick(pick))], 0) == story(moves[..10] + [moves[12]], 0)
-  expect story(moves[..13] + [(2, Move.point(:bins))], 0) == story(moves[..13] + [moves[15]], 0)
+  expect story(moves[..13] + [(2, Move.point([:bins]))], 0) == story(moves[..13] + [moves[15]], 0)
 }

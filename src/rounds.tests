@@ -78,7 +78,7 @@ fn any_day(size: Int, edit rng: random.Rng) -> Pointing {
   Pointing(List.filled_by(size, _ => ranking_of(any_order(edit rng))), any_order(edit rng)[..size])
 }
 
-// The ticket's rules, written plainly. It crosses chores off the lists, and finds the circles by
+// The rules, written plainly. It crosses chores off the lists, and finds the circles by
 // sending away anyone who isn't pointed at.
 data Model { held: List<Chore>, lists: Map<Int, List<Chore>>, rounds: Int = 0 }
 

@@ -31,7 +31,7 @@ pub spec fn is_allowed(game: Game, seat: Int, move: Move) -> Bool {
         other.flap != writing.flap and other.chore != writing.chore
       }
     :pick(_) => game.phase is :picking(_, _)
-    :point(chore) => game.phase is :pointing(pointing) and rounds.may_list(pointing, seat, [chore])
+    :point(list) => game.phase is :pointing(pointing) and rounds.may_list(pointing, seat, list)
   }
 }
 
@@ -41,7 +41,7 @@ spec fn is_outcome(before: Game, seat: Int, move: Move, after: Game, events: [Ev
     :rank(ranking) => is_ranked(before, seat, ranking, after, events)
     :write(writing) => is_written(before, writing, after, events)
     :pick(pick) => is_picked(before, seat, pick, after, events)
-    :point(chore) => is_pointed(before, seat, [chore], after, events)
+    :point(list) => is_pointed(before, seat, list, after, events)
   }
 }
 

@@ -25,7 +25,7 @@ pub fn choose_move(game: Game, seat: Int, edit rng: random.Rng) -> Move {
     :picking(_, _) => :pick(Pick { word: "absent", number: rng.between(1, flap_count) })
     :pointing(pointing) => {
       best = pointing.board.chores_in_play().min_by(chore => pointing.rankings[seat].misery(chore))
-      :point(best else panic("their own chore is in play"))
+      :point([best else panic("their own chore is in play")])
     }
     :over => panic("a finished game waits for nobody")
   }

@@ -53,11 +53,11 @@ test "a stand-in points at the housemate's best chore in play" {
   :pointing(pointing) = copy game.phase else panic("it's time to point")
   [best, next, _] = Chore.all.filter(chore => pointing.board.dealt.has(chore)) else panic("3 dealt")
   for seat in 0..3 {
-    expect choose_move(game, seat, edit rng) == :point(best)
-    _ = game.play(seat, :point(best))
+    expect choose_move(game, seat, edit rng) == :point([best])
+    _ = game.play(seat, :point([best]))
   }
 
   // Whoever had it is settled.
   expect game.awaited_seats().size == 2
-  for seat in game.awaited_seats() { expect choose_move(game, seat, edit rng) == :point(next) }
+  for seat in game.awaited_seats() { expect choose_move(game, seat, edit rng) == :point([next]) }
 }

@@ -55,6 +55,45 @@ test "look and rejoin repeat what your stand-in chose, until the last move is in
   }
 }
 
+// All rank alike, and Monday's chores have been dealt.
+fn house_at_pointing(size: HouseSize, seed: Int, now: MonotonicTime) -> House {
+  var house = started_house(size, seed, now), rng = random.new(seed)
+  ranking = Ranking.of(Chore.all) else panic("that's every chore")
+  for client in 0..size { house.act(client, :play(:rank(ranking)), now) }
+  while house.game is some(game) and game.phase is not :pointing(_) {
+    seat = game.awaited_seats()[0]
+    house.act(house.client_at(seat), :play(stand_in.choose_move(game, seat, edit rng)), now)
+  }
+
+  _ = house.take_notices()
+  house
+}
+
+fn House.board(self) -> Board {
+  :pointing(pointing) = (@game else panic("it's under way")).phase else panic("it's time to point")
+  pointing.board
+}
+
+test "eight who rank alike and list all their choices play seven rounds at once" (seed: Int) {
+  now = Clock.monotonic()
+  var house = house_at_pointing(8, seed, now)
+  dealt = house.board().dealt
+  for seat, own in dealt {
+    _ = house.take_notices()
+    house.act(house.client_at(seat), :play(:point(Chore.all[..Int(own) + 1])), now)
+  }
+
+  news = house.heard_by(0)
+  expect news.count("Round ") == 6
+    and news.contains("Round 7!")
+    and not news.contains("point CHORE")
+  expect not news.contains("A circle closes") and news.count("nobody escapes") == 1
+  expect house.game?.days == [dealt]
+
+  unlucky = house.client_at(dealt.find(:vacuuming) else panic("all were dealt"))
+  expect news.count("    {unlucky} points at") == 7 and not news.contains("    {unlucky} keeps")
+}
+
 // Two houses that play the same week, except for what's secret from the watcher.
 type Twins { houses: List<House>, watcher: Int, rng: random.Rng, now: MonotonicTime }
 
@@ -140,14 +179,9 @@ fn Twins.any_pick(edit self) -> Pick {
   Pick { word: "x".repeat(@rng.between(1, 9)), number: @rng.between(1, 8) }
 }
 
-fn Twins.board(self) -> Board {
-  :pointing(pointing) = @game(0).phase else panic("it's time to point")
-  pointing.board
-}
-
 // Any chore that this seat may point at in all of these houses.
 fn Twins.any_wish(edit self, seat: Int, worlds: [Int]) -> Chore {
-  board = @board()
+  board = @houses[0].board()
   rankings = worlds.map(world => @game(world).rankings[seat])
   own = board.dealt[seat]
   wishes = board.chores_in_play()

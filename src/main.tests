@@ -670,6 +670,29 @@ test "a refused list leaves the earlier one, and a day without a circle says so 
   })
 }
 
+test "an outage keeps the round, the lists and who is settled" with scenarios {
+  with_server(() => {
+    flat = Flat()
+    expect not flat.ask("ann", "look").contains("Settled")
+    flat.point(["c", "c v i", "c", "l"])
+    cut_off(flat.players.map(player => player[..]))
+    for seat, name in quartet {
+      reply = flat.ask(name, flat.rejoins[seat].trim())
+      list = ["", "You point at vacuuming, then ironing.\n", "", "You point at laundry.\n"][seat]
+      expect reply.contains("""
+        Dealt today: ann has cooking, bob has laundry, cat has vacuuming, dan has ironing.
+        Settled: ann does cooking.
+        {three_in_play}{list}Waiting for cat.
+        """)
+      expect reply.count("You point at") == list.count("You point at")
+      expect reply.contains("\n>") == (name == "cat")
+      expect reply.ends_with(flat.ask(name, "look"))
+    }
+
+    expect flat.ask("cat", "point i").contains(circle_of_three)
+  })
+}
+
 test "a stand-in leaves a list alone until it runs out" with scenarios {
   with_server(() => {
     flat = Flat()

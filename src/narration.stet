@@ -97,14 +97,17 @@ fn round_news(names: [Text], round: Round) -> Text {
 }
 
 fn still_in_play(names: [Text], board: Board) -> Text {
-  holdings = board.in_play.map(seat => "{names[seat]} has {board.held[seat].name}")
-  "Still in play: {holdings.join(", ")}."
+  "Still in play: {holdings(names, board.in_play, "has", board.held)}."
+}
+
+fn holdings(names: [Text], seats: [Int], verb: Str, chores: [Chore]) -> Text {
+  seats.map(seat => "{names[seat]} {verb} {chores[seat].name}").join(", ")
 }
 
 fn evening(names: [Text], board: Board) -> Text {
   no_escape = if board.held == board.dealt { "No circle closes, so nobody escapes.\n" } else { "" }
-  jobs = List.filled_by(board.held.size, seat => "{names[seat]} does {board.held[seat].name}")
-  "{no_escape}Today {jobs.join(", ")}."
+  seats = List.filled_by(board.held.size, seat => seat)
+  "{no_escape}Today {holdings(names, seats, "does", board.held)}."
 }
 
 fn View.own_misery(self, board: Board) -> Text {
@@ -130,7 +133,7 @@ pub fn View.summary(self) -> Text {
   today = match @game.phase {
     // Until you've picked, the prompt has this.
     :picking(teller, _) if not @game.is_waiting_for(@seat) => "\n{@teller_and_order(teller)}"
-    :pointing(pointing) => "\n{dealt_today(@names, pointing.board.dealt)}"
+    :pointing(pointing) => "\n{day_so_far(@names, pointing.board)}"
     :ranking(_) | :writing(_) | :picking(_, _) | :over => ""
   }
 
@@ -138,9 +141,12 @@ pub fn View.summary(self) -> Text {
   "{@week_so_far()}{today}{reminder}"
 }
 
-fn dealt_today(names: [Text], dealt: [Chore]) -> Text {
-  holdings = List.filled_by(dealt.size, seat => "{names[seat]} has {dealt[seat].name}")
-  "Dealt today: {holdings.join(", ")}."
+fn day_so_far(names: [Text], board: Board) -> Text {
+  seats = List.filled_by(board.dealt.size, seat => seat)
+  deal = "Dealt today: {holdings(names, seats, "has", board.dealt)}."
+  if board.rounds_played == 0 { return deal }
+  settled = seats.filter(seat => not board.in_play.has(seat))
+  "{deal}\nSettled: {holdings(names, settled, "does", board.held)}.\n{still_in_play(names, board)}"
 }
 
 // The day, and this housemate's own ranking and total.

@@ -151,6 +151,26 @@ test "the summary has the deal during pointing, and only then" {
   }
 }
 
+test "from round 2, the summary has what the settled now hold, and none of their lists" {
+  var game = Game(4)
+  for seat in 0..4 {
+    _ = game.play(seat, :rank(ranking_of(if seat == 0 { Chore.all.reversed() } else { Chore.all })))
+  }
+
+  for turn in 0..7 {
+    _ = game.play(turn % 4, :write(Writing { flap: turn + 1, chore: Chore.all[turn] }))
+  }
+
+  for seat in 0..4 { _ = game.play(seat, :pick(Pick { word: "red", number: 1 })) }
+  lists: List<List<Chore>> = [[:vacuuming, :ironing], [:cooking], [:cooking], [:cooking]]
+  for seat, list in lists { _ = game.play(seat, :point(list)) }
+  expect View { game, names: names + ["dan"], seat: 0 }.summary().ends_with("""
+    Dealt today: ann has cooking, bob has laundry, zoë has vacuuming, dan has ironing.
+    Settled: ann does vacuuming, zoë does cooking.
+    Still in play: bob has laundry, dan has ironing.
+    """)
+}
+
 test "the summary ends with your move, as it was confirmed, until the last one is in" {
   played = each(0..17)
   seat = each(0..3)

@@ -45,4 +45,4 @@ None.
 - Until the last one is in, `look` and `rejoin` also repeat the last ranking or pick that you or your stand-in made, in the words that confirmed it. They repeat your list in every round, without the chores that have left play, unless that leaves none or you're settled. Unless you're being asked, none of their lines begins with `>`.
 - A line may have 1,024 bytes of UTF-8, with no control characters but tabs. A housemate's bad line is just refused. Before joining, a line that isn't a command, a wrong key or five minutes of silence ends the connection.
 - Each seat may interrupt the house eight times at once, and then once a second, by talking, changing a move, joining or rejoining. Any more is refused. `look`, `start`, `skip` and a move that the game is waiting for never count.
-- A client that falls 64 KB behind, or stops reading for a minute, is disconnected.
+- A client that falls 64 KB behind, or stops reading for a minute, is disconnected. One piece of news that's over 64 KB by itself isn't counted, since stand-ins can play a whole week at once.

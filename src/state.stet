@@ -13,8 +13,9 @@ const output_added = tasks.Notify.new()
 
 pub shared port Shared = SharedState<State>
 
-// If `is_last` is set, the connection ends once the text has been sent.
-pub data Outbox { text: Text = "", is_last: Bool = false }
+// If `is_last` is set, the connection ends once the text has been sent. `uncounted` is the size of
+// a piece of that text that doesn't count toward the limit.
+pub data Outbox { text: Text = "", is_last: Bool = false, uncounted: Int = 0 }
 
 data Client { house: Text? = none, outbox: Outbox = Outbox {} }
 
@@ -138,7 +139,10 @@ pub fn State.take_outbox(edit self, client: Int) -> Outbox {
 pub fn State.tell(edit self, edit tx: Tx, client: Int, text: Str) {
   edit outbox = @clients.at_to_edit(client).outbox
   if outbox.is_last { return }
-  outbox.is_last = outbox.text.size + text.size > max_outbox_size
+
+  // Stand-ins can play a whole week in one change, which no client could have kept up with.
+  if text.size > max_outbox_size and outbox.uncounted == 0 { outbox.uncounted = text.size }
+  outbox.is_last = outbox.text.size + text.size - outbox.uncounted > max_outbox_size
   outbox.text.add(if outbox.is_last { "You fell too far behind.\n" } else { "{text}\n" })
   tx.wake_all(output_for(client))
 }
@@ -150,7 +154,8 @@ pub fn State.dismiss(edit self, edit tx: Tx, client: Int, text: Str) {
 }
 
 fn State.deliver(edit self, edit tx: Tx, house_name: Str) {
-  for notice in @houses.at_to_edit(house_name).take_notices() {
-    @tell(edit tx, notice.client, notice.text)
+  notices = @houses.at_to_edit(house_name).take_notices()
+  for client, own in notices.group_by(notice => notice.client) {
+    @tell(edit tx, client, own.map(notice => notice.text[..]).join("\n"))
   }
 }

@@ -117,6 +117,27 @@ test "seven who say all that they may at once don't cut off the eighth" {
   expect not state.take_outbox(clients[0]).is_last
 }
 
+// Ranking alike makes the most rounds, and these are the longest names.
+test "a skipped housemate hears all of a week that stand-ins finish at once" {
+  var state = State {}, tx = Tx.for_test()
+  names = List.filled_by(8, i => "\u{20000}".repeat(19) + "{i}")
+  clients = names.map(_ => state.connect())
+  for i, client in clients { state.join(edit tx, client, "flat", names[i]) }
+  state.attempt(clients[0], "", "", :start)
+  for client in clients[1..] { state.attempt(client, "", "", :guess(0)) }
+  _ = tasks.sleep(2m)
+  state.act(edit tx, clients[1], :skip(names[0]))
+  for client in clients[1..] {
+    expect not state.take_outbox(clients[0]).is_last
+    state.quit(edit tx, client)
+  }
+
+  state.attempt(clients[0], "", "", :say)
+  outbox = state.take_outbox(clients[0])
+  expect outbox.text.size > max_outbox_size and not outbox.is_last
+  expect outbox.text.contains("The week's misery")
+}
+
 test "every seat gets a key of its own, and every house its own draw for seats" {
   var state = State {}, tx = Tx.for_test(), keys = Set<Text>(), tables = Set<Text>()
   for house in 0..100 {
@@ -260,4 +281,13 @@ test "a client that stops reading is cut off, and its outbox stops growing" {
   outbox = state.take_outbox(client)
   expect outbox.is_last and outbox.text.ends_with("x\nYou fell too far behind.\n")
   expect outbox.text.size < max_outbox_size + 100
+}
+
+test "one piece of news that's over the limit by itself isn't counted, but a second is" {
+  var state = State {}, tx = Tx.for_test()
+  client = state.connect()
+  state.tell(edit tx, client, "x".repeat(100_000))
+  (count, size, is_last) = each((65, 1000, false), (66, 1000, true), (1, 100_000, true))
+  for _ in 0..count { state.tell(edit tx, client, "x".repeat(size)) }
+  expect state.take_outbox(client).is_last == is_last
 }

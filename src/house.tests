@@ -148,7 +148,13 @@ fn Twins.compare(edit self) {
 
   chore = Chore.all[@rng.below(8)]
   writing = Writing { flap: @rng.between(1, 8), chore }
-  moves: List<Move> = [:rank(@any_ranking()), :write(writing), :pick(@any_pick()), :point([chore])]
+  var moves: List<Move> = [:rank(@any_ranking()), :write(writing), :pick(@any_pick())]
+
+  // Pointing last would bring on rounds that weren't planned, and rightly show other choices.
+  if @game(0).phase is not :pointing(_) or @game(0).awaited_seats() != [@watcher] {
+    moves.push(:point([chore]))
+  }
+
   expect @houses[0].probe(@watcher, moves, @now) == @houses[1].probe(@watcher, moves, @now)
 }
 
@@ -179,14 +185,15 @@ fn Twins.any_pick(edit self) -> Pick {
   Pick { word: "x".repeat(@rng.between(1, 9)), number: @rng.between(1, 8) }
 }
 
-// Any chore that this seat may point at in all of these houses.
-fn Twins.any_wish(edit self, seat: Int, worlds: [Int]) -> Chore {
-  board = @houses[0].board()
+// Any list that this seat may give in all of these houses.
+fn Twins.any_list(edit self, board: Board, seat: Int, worlds: [Int]) -> List<Chore> {
   rankings = worlds.map(world => @game(world).rankings[seat])
   own = board.dealt[seat]
-  wishes = board.chores_in_play()
-    .filter(chore => rankings.all(each => each.misery(chore) <= each.misery(own)))
-  @rng.choice(wishes) else panic("you may keep your own")
+  var list = board.chores_in_play()
+    .filter(chore => rankings.all(each => each.misery(chore) < each.misery(own)))
+  @rng.shuffle(edit list)
+  list.push(own)
+  list[..@rng.between(1, list.size)]
 }
 
 // Everyone makes their final move, which is in `finals`. Before that, the others or their stand-ins
@@ -202,7 +209,7 @@ fn Twins.move_in_secret(edit self, finals: [List<Move>]) {
       } else {
         @play(seat, [0, 1].map(world => match finals[seat][world] {
           :rank(_) => Move.rank(@any_ranking())
-          :point(_) => Move.point([@any_wish(seat, [world])])
+          :point(_) => Move.point(@any_list(@houses[0].board(), seat, [world]))
           :pick(_) | :write(_) => Move.pick(@any_pick())
         }))
       }
@@ -269,15 +276,39 @@ fn Twins.final_picks(edit self) -> List<Pick> {
   }
 }
 
+// A list that a seat will give, and those of its chores that will be pointed at.
+data Plan { seat: Int, list: List<Chore>, used: List<Chore> = [] }
+
+// Plays the day's rounds on a copy. The first plans are one for each seat, in order.
+fn Twins.plan_rounds(edit self) -> List<Plan> {
+  var game = copy @game(0), plans = List<Plan>()
+  while game.phase is :pointing(pointing) {
+    asked = game.awaited_seats()[0]
+    list = @any_list(pointing.board, asked, [0, 1])
+    plans.push(Plan { seat: asked, list })
+    [_, :rounds_played(played), ..] = game.play(asked, :point(list)) else continue
+    for round in played {
+      for seat in round.before.in_play {
+        edit plan = plans.last_where(each => each.seat == seat) else panic("they gave a list")
+        plan.used.push_unique(round.market.held[round.market.wants[seat]])
+      }
+    }
+  }
+
+  plans
+}
+
+// In the second house, the others only list the chores that they go on to point at.
 fn Twins.point(edit self) {
   size = @game(0).size
-  @move_in_secret(List.filled_by(size, seat => List.filled(2, Move.point([
-    @any_wish(seat, [0, 1]),
-  ]))))
-  while @houses[0].game?.phase is some(:pointing(_)) {
-    seat = @rng.choice(@game(0).awaited_seats()) else panic("somebody is asked")
-    @play(seat, List.filled(2, Move.point([@any_wish(seat, [0, 1])])))
-  }
+  plans = @plan_rounds()
+  moves = plans.map(plan => {
+    second = if plan.seat == @watcher { plan.list } else { plan.used }
+    [plan.list, second].map(list => Move.point(list))
+  })
+
+  @move_in_secret(moves[..size])
+  for i in size..plans.size { @play(plans[i].seat, moves[i]) }
 }
 
 test "other people's secrets change nothing that you're told all week" (

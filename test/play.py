@@ -17,10 +17,10 @@ CHORES = "bins cooking dishes ironing laundry shopping toilet vacuuming".split()
 
 
 class Player:
-    def __init__(self, house, name, size, word_length):
+    def __init__(self, house, name, size, word_length, ranking=None):
         self.house, self.name, self.size, self.word_length = house, name, size, word_length
         self.rng = random.Random(house + name)
-        self.ranking = self.rng.sample(CHORES, 8)
+        self.ranking = ranking or self.rng.sample(CHORES, 8)
         self.misery = self.days = 0
         self.totals = {}
 
@@ -48,7 +48,9 @@ class Player:
         if line.startswith("> In secret: pick"):
             return f"pick {'a' * self.word_length} {self.rng.randint(1, 8)}"
         if line.startswith("> In secret: point"):
-            return f"point {self.favorite(self.held[name] for name in self.in_play)}"
+            chores = sorted((self.held[name] for name in self.in_play), key=self.ranking.index)
+            count = self.rng.randint(1, chores.index(self.held[self.name]) + 1)
+            return f"point {', '.join(chores[:count])}"
 
     def favorite(self, chores):
         return min(chores, key=self.ranking.index)
@@ -87,6 +89,10 @@ class Player:
 
     def play_round(self):
         assert set(self.wants) == self.in_play
+        if self.name in self.in_play:
+            best = self.favorite(self.held[name] for name in self.in_play)
+            assert self.held[self.wants[self.name]] == best
+
         in_circles = self.in_play
         for _ in self.wants:
             in_circles = {self.wants[name] for name in in_circles}
@@ -119,9 +125,9 @@ async def play_houses():
         for i in range(size)
     ]
 
-    # The fullest house, with the longest names and words.
+    # The fullest house, with the longest names and words. Ranking alike makes the most rounds.
     longest_word = MAX_LINE - len("pick  8")
-    players += [Player("h" * 20, letter * 20, 8, longest_word) for letter in "abcdefgh"]
+    players += [Player("h" * 20, letter * 20, 8, longest_word, CHORES) for letter in "abcdefgh"]
     await asyncio.wait_for(asyncio.gather(*(player.play() for player in players)), 50)
 
 

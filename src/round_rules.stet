@@ -14,12 +14,11 @@ pub spec fn is_in_play(board: Board, chore: Chore) -> Bool {
   any seat in board.in_play { board.held[seat] == chore }
 }
 
-pub spec fn may_list(pointing: Pointing, seat: Int, list: [Chore]) -> Bool {
-  if not pointing.board.in_play.has(seat) or list.is_empty() { return false }
-  own = pointing.board.dealt[seat]
-  ranking = pointing.rankings[seat]
+pub spec fn may_list(board: Board, seat: Int, ranking: Ranking, list: [Chore]) -> Bool {
+  if not board.in_play.has(seat) or list.is_empty() { return false }
+  own = board.dealt[seat]
   list.all_distinct(chore => chore) and every at, chore in list {
-    is_in_play(pointing.board, chore)
+    is_in_play(board, chore)
       and ranking.misery(chore) <= ranking.misery(own)
       and (chore != own or at == list.size - 1)
   }

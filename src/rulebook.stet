@@ -31,7 +31,9 @@ pub spec fn is_allowed(game: Game, seat: Int, move: Move) -> Bool {
         other.flap != writing.flap and other.chore != writing.chore
       }
     :pick(_) => game.phase is :picking(_, _)
-    :point(list) => game.phase is :pointing(pointing) and rounds.may_list(pointing, seat, list)
+    :point(list) => game.phase is :pointing(pointing)
+      and 0 <= seat < game.size
+      and rounds.may_list(pointing.board, seat, game.rankings[seat], list)
   }
 }
 

@@ -140,6 +140,10 @@ pub fn refusal_keeps_secrets(take a: Game, take b: Game, seat: Int, move: Move) 
   proved require look_alike(a, b, seat)
   claim result
 
+  prove if a.phase is :pointing(x) and b.phase is :pointing(y) {
+    identical(x.board, y.board) and identical(x.rankings[seat], y.rankings[seat])
+  }
+
   refusal_of(a, seat, move) == refusal_of(b, seat, move)
 }
 

@@ -200,3 +200,31 @@ proof fn circles_are_closed(wants: [Int], a: Int, b: Int) {
     follow_adds(wants, b, 1, j + k - 1)
   }
 }
+
+// If a group only points among themselves, one of them is in a circle or points at their own chore.
+pub proof fn some_circle_closes(wants: [Int], group: [Int]) {
+  require not group.is_empty()
+  require every seat in group { 0 <= seat < wants.size and group.has(wants[seat]) }
+  claim any seat in group { leads_back(wants, seat) }
+
+  // A walk that's longer than the house has to pass some seat twice.
+  spec walk = range_list(0, wants.size + 1).map(steps => follow(wants, group[0], steps))
+  prove every steps in 0..=wants.size { group.has(follow(wants, group[0], steps)) } by {
+    follow_stays_in(wants, group, group[0], steps)
+  }
+
+  if every seat in group { not leads_back(wants, seat) } {
+    prove every j in 0..walk.size {
+      every i in 0..j { walk[i] != walk[j] }
+    } by {
+      follow_adds(wants, group[0], i, j - i)
+    }
+
+    pigeonhole_in_range(walk, seat => seat, 0, wants.size)
+  }
+}
+
+proof fn follow_stays_in(wants: [Int], group: [Int], seat: Int, steps: Int) {
+  require group.has(seat), every each in group { 0 <= each < wants.size and group.has(wants[each]) }
+  claim group.has(follow(wants, seat, steps))
+}

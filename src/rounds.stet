@@ -15,7 +15,8 @@ pub type Board {
   pub readonly rounds_played: Int,
 }
   // Each chore that was dealt has exactly one owner.
-  claim @held.size == @dealt.size and @held.all_distinct(chore => chore)
+  claim @held.size == @dealt.size
+  claim @dealt.all_distinct(chore => chore) and @held.all_distinct(chore => chore)
   claim every chore in @dealt { @held.has(chore) }
   // Those in play still have what they were dealt.
   claim every seat in @in_play { 0 <= seat < @dealt.size and @held[seat] == @dealt[seat] }
@@ -84,6 +85,13 @@ pub fn Pointing.new(rankings: [Ranking], dealt: [Chore]) -> Pointing {
 
 // What's left of this seat's list. Someone who is settled has nothing left.
 pub fn Pointing.choices(self, seat: Int) -> List<Chore> {
+  claim result
+    == if @board.in_play.has(seat) {
+      @lists[seat].filter(chore => is_in_play(@board, chore))
+    } else {
+      []
+    }
+
   claim result.first()
     == if @board.in_play.has(seat) { first_choice(@board, @lists, seat) } else { none }
 

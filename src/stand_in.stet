@@ -11,6 +11,13 @@ pub fn choose_move(game: Game, seat: Int, edit rng: random.Rng) -> Move {
   claim never panics
   claim is_allowed(game, seat, result)
 
+  // It points at the housemate's best chore in play, and gives no next choices.
+  claim if game.phase is :pointing(pointing) {
+    result is :point([chosen]) and every owner in pointing.board.in_play {
+      game.rankings[seat].misery(chosen) <= game.rankings[seat].misery(pointing.board.held[owner])
+    }
+  }
+
   match game.phase {
     :ranking(_) => {
       var order = copy Chore.all[..]

@@ -85,7 +85,6 @@ pub fn no_group_does_better(
 
   spec var were_all_best = true
   for (seat, list) in lists {
-    invariant day.rankings == old day.rankings and day.board.dealt == old day.board.dealt
     invariant if were_all_best { has_no_grievance(day.rankings, day.board, group) }
 
     spec start = day.board

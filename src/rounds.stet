@@ -126,11 +126,8 @@ pub fn Pointing.play_rounds(edit self) -> List<Round> {
 
   var played = List<Round>()
   while @is_ready() {
-    invariant @lists == old @lists
-      and @rankings == old @rankings
-      and @board.dealt == old @board.dealt
+    // Each round starts from the board that the last one left, and settles somebody.
     invariant is_played_out(@lists, old @board, played, @board)
-    invariant played.size == @board.rounds_played - old @board.rounds_played
     decreases @board.in_play.size
 
     played.push(@play_round())

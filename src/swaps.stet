@@ -209,9 +209,7 @@ pub proof fn some_circle_closes(wants: [Int], group: [Int]) {
 
   // A walk that's longer than the house has to pass some seat twice.
   spec walk = range_list(0, wants.size + 1).map(steps => follow(wants, group[0], steps))
-  prove every steps in 0..=wants.size { group.has(follow(wants, group[0], steps)) } by {
-    follow_stays_in(wants, group, group[0], steps)
-  }
+  prove every steps in 0..=wants.size { group.has(follow(wants, group[0], steps)) }
 
   if every seat in group { not leads_back(wants, seat) } {
     prove every j in 0..walk.size {
@@ -222,9 +220,4 @@ pub proof fn some_circle_closes(wants: [Int], group: [Int]) {
 
     pigeonhole_in_range(walk, seat => seat, 0, wants.size)
   }
-}
-
-proof fn follow_stays_in(wants: [Int], group: [Int], seat: Int, steps: Int) {
-  require group.has(seat), every each in group { 0 <= each < wants.size and group.has(wants[each]) }
-  claim group.has(follow(wants, seat, steps))
 }

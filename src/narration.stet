@@ -192,8 +192,9 @@ fn View.ranking(self) -> read Ranking { @game.rankings[@seat] }
 fn pointing_prompt(board: Board, seat: Int, ranking: Ranking) -> Text {
   own = board.held[seat]
   better = board.chores_in_play().filter(chore => ranking.misery(chore) < ranking.misery(own))
+  nobody = if board.rounds_played == 0 { "Nobody" } else { "Nobody in play" }
   wishes = if better.is_empty() {
-    "Nobody in play has a chore that you'd rather do."
+    "{nobody} has a chore that you'd rather do."
   } else {
     "You'd rather have: {with_misery(better, ranking)}."
   }

@@ -116,6 +116,18 @@ test "a round ends with who is still in play, and the next prompt only offers th
     """)
 }
 
+test "you're asked in any round, even with nothing to gain" {
+  told = story(two_rounds()[..16], 2)
+  expect told.contains(
+    "You have ironing, for 4 misery. Nobody in play has a chore that you'd rather do.\n> "
+  )
+
+  var moves = monday()
+  moves[1].1 = :rank(ranking_of(Chore.all))
+  expect story(moves[..13], 1)
+    .contains("for 1 misery. Nobody has a chore that you'd rather do.\n> ")
+}
+
 test "a later round is numbered, and leaves out those who are settled" {
   expect story(two_rounds(), 1).contains("""
     Still in play: ann has vacuuming, zoë has ironing.

@@ -22,16 +22,18 @@ Then, on each of seven days:
 |-|-|
 | `write cooking 3` | Hide a chore under a flap, on your turn. The others see which flap, but not which chore. |
 | `pick blue 2` | Secretly choose your count: a step round the closed flaps for each letter, and then that many more. |
-| `point dishes` | Secretly ask for a chore that you'd rather have, or keep your own. Everyone in a closed circle gets what they pointed at. |
+| `point dishes bins` | Secretly ask for a chore that you'd rather have, or keep your own. You may give several, best first. Everyone in a closed circle gets what they pointed at. |
 
 Each count goes on from where the last one ended. So the first to be counted can aim exactly, and the rest have to guess where those before them will land. That's the rigging: you know what you wrote, and you can see who wrote everything else.
 
     cat counts round 1 2 3 4 5 6 7 8: R-E-D and 1 more opens flap 4.
         "A pressing matter awaits you." cat gets ironing.
 
+Pointing goes in rounds. If you were in a closed circle or kept your own chore, you're settled for the day. The rest, and their chores, are still in play, and go again while there are two or more. In each round you point at the first chore on your list that's still in play, and you're only asked again if there's none. So a longer list saves waiting. You can replace it whenever a round is waiting for someone.
+
 The lowest total misery on Sunday night wins. At any time you can `say` something to strike a deal, `look` at where things stand, get `help` or `quit`. If someone wanders off, `skip bob` has a stand-in play for them until they type something.
 
-If you're cut off during a week, connect again and paste the `rejoin` line that you were given. That works even if you were all cut off together. Like `look`, it shows what you need for your move, such as the teller or who was dealt what, and any move of yours that you may still change.
+If you're cut off during a week, connect again and paste the `rejoin` line that you were given. That works even if you were all cut off together. Like `look`, it shows what you need for your move, such as the teller, who was dealt what or who is still in play, and any move of yours that you may still change.
 
 ## Limits
 - A house in the middle of a week is kept for ten minutes after its last connection ends. Then it's forgotten, and its name is free.
@@ -46,24 +48,27 @@ The others see each time that you move. Beyond that, they're only shown this:
 
 | Your secret | What they're shown |
 |-|-|
-| Your ranking | What you point at each day, which can't be a chore that you ranked worse than your own, and your total on Sunday night. A stand-in points at your best chore of those dealt, so that's shown too. |
+| Your ranking | What you point at in each round, which can't be a chore that you ranked worse than your own, and your total on Sunday night. A stand-in points at your best chore in play, so that's shown too. |
 | What you write | The flap at once, and its chore when it's opened. Each writer also learns which chores are left on their own turn. So the second writer can always tell what the first wrote, and later ones can narrow it down. |
-| Your pick or pointing | Your last one, once everyone's is in. One that you replaced is never shown. |
+| Your pick | Your last one, once everyone's is in. One that you replaced is never shown. |
+| Your list of chores to point at | The one that you point at in each round, and whether you're asked again. The rest is never shown, even after the day ends. |
 
 ## What's proved
-These hold for every game and every move (src/teller.stet, swaps.stet, game.stet and rulebook.stet):
-- The game accepts a move exactly if it's in the right phase and turn and within the rules, and a refused one leaves the game as it was. Your last ranking, pick or pointing is the one that counts, and only for your seat. The server may ask you to wait a second before you change one.
+These hold for every game and every move (src/teller.stet, swaps.stet, rounds.stet, round_rules.stet, game.stet and rulebook.stet):
+- The game accepts a move exactly if it's in the right phase and turn and within the rules, and a refused one leaves the game as it was. Your last ranking, pick or list is the one that counts, and only for your seat. The server may ask you to wait a second before you change one.
 - The flap that opens is the one that you'd reach by stepping round the starting fold, once for each letter and then by the number. Nothing else affects it. The day's first count starts from a fresh fold, and each later one from the fold that the last one left.
-- You're dealt the chore that's written under the flap that your own pick opened, and no chore is dealt to two people. After the swaps, each chore that was dealt still has exactly one owner.
-- No swap leaves you with a chore that you ranked worse than the one that you were dealt.
-- Everyone in a closed circle gets what they pointed at, and everyone else keeps what they had. The list of circles has exactly those whose chore changes, each once and in pointing order.
-- The day that's recorded is the one after the swaps. A week ends after exactly seven days, your total adds up your own ranking's places for your recorded chores, and the winners are exactly those with the lowest.
-- Until the last one is in, the move that the game holds for `look` and `rejoin` to repeat is the last that was made for your seat, and there's none before you've moved. Its wording is only tested.
-- No move makes the game's rules panic or loop. An unfinished game is always waiting for somebody, and a stand-in always has a move that's accepted.
+- You're dealt the chore that's written under the flap that your own pick opened, and no chore is dealt to two people. After every round, each chore that was dealt still has exactly one owner.
+- No round leaves you with a chore that you ranked worse than the one that you were dealt.
+- In each round, everyone in play points at the first chore on their list that's still in play, and is asked exactly if there's none. A round is played as soon as nobody needs asking, and the day ends as soon as fewer than two are in play. Each day begins with no lists.
+- Everyone in a closed circle gets what they pointed at, and everyone else keeps what they had. Just those in a circle or pointing at their own chore become settled, and every round settles somebody. The list of circles has exactly those whose chore changes, each once and in pointing order.
+- If everyone points at their best chore in play in every round, no group could all have done better by swapping what they were dealt among themselves.
+- The day that's recorded is the one after the last round. A week ends after exactly seven days, your total adds up your own ranking's places for your recorded chores, and the winners are exactly those with the lowest.
+- Until the last one is in, the move that the game holds for `look` and `rejoin` to repeat is the last that was made for your seat, and there's none before you've moved, or once you're settled or asked again. Its wording, and what it has of your list after a round, are only tested.
+- No move makes the game's rules panic or loop. An unfinished game is always waiting for somebody, and a stand-in always has a move that's accepted. When it points, that's at your best chore in play.
 
 Secrecy (src/secrecy.stet, house.stet and stand_in.stet):
 - If two games differ only in what's secret from you, you'd get the same text in both for each piece of news, each prompt, and the account of the game that `look` and `rejoin` give. Your move would be refused in both or neither, for the same reason, and your stand-in would make the same move.
-- The game only announces picks and pointing once everyone's is in, and everyone's totals after the seventh day.
+- The game only announces picks once everyone's is in, and everyone's totals after the seventh day. Of your list, it only announces the chore that you point at in a round that's played.
 - This stops at the text for one seat. That it's sent to that seat alone, with nothing secret added, is only tested, and nothing checks timing.
 
 Seats (src/house.stet):
@@ -76,11 +81,11 @@ Seats (src/house.stet):
 
 ## What's only tested
 - That what you type reaches the rules as your move, with your word's letters as you typed them, and that the text truly says what came of it.
-- That each text goes to the right connection. src/house.tests plays whole weeks twice, with different secrets, and compares all that one housemate is told, including refusals, `look`, rejoining and stand-ins' moves. In houses of seven or eight, it only varies the hidden chores until the first deal.
+- That each text goes to the right connection. src/house.tests plays whole weeks twice, with different secrets and unused choices, and compares all that one housemate is told, including refusals, `look`, rejoining and stand-ins' moves. In houses of seven or eight, it only varies the hidden chores until the first deal.
 - That the server keeps and forgets houses when it should, including after a `quit` and past 1,000 empty ones. src/state.tests compares it with a plain model.
-- That a skip is accepted when it's due, so that one housemate can finish a week that the others have left.
-- That keys, seats, and a stand-in's ranking, chore and number are drawn at random, and that a stand-in points at your best chore.
-- That nobody can flood you off the server by talking, changing a move or reconnecting.
+- That the two minutes start again with each round, and that a skip is accepted when it's due, so that one housemate can finish a week that the others have left.
+- That keys, seats, and a stand-in's ranking, chore and number are drawn at random, and that a stand-in leaves your list alone until it runs out.
+- That nobody can flood you off the server by talking, changing a move or reconnecting, and that you hear all of a week that stand-ins finish at once.
 - Players who act at the same moment, and slow or rude clients.
 
 test/play.py plays whole weeks in 51 houses at once on the built server, and checks the rules from the players' side. test/outage.py empties 1,001 full houses there, and rejoins the last 1,000.

@@ -1,7 +1,7 @@
 # Notes
 
 ## Open questions
-None.
+- Should a housemate be told their flap once everyone who's counted before them has picked? The ticket asks for "the flap that would open for me with the picks as they stand", but that flap gives away where the earlier counts end, which rule 6 keeps secret until the deal. With `try`, the second to be counted could read off the first one's flap, and every change of it, unseen. So rule 6 stands: only the first to be counted is told a flap, and the rest always get `from wherever the count before yours ends`. Telling them more would mean loosening rule 6.
 
 ## What must always hold
 1. Every chore dealt has exactly one owner, at the deal and after every round of pointing.
@@ -12,11 +12,13 @@ None.
 6. Nothing that the others are sent depends on my secrets, whether it's news, a prompt, a refusal or the reply to `look` or `rejoin`. They see each time that I move, and otherwise only this:
    - **Of my ranking:** what I or my stand-in pointed at in each round, and my total once the week is over. The rules let them deduce that I like that chore at least as much as the one that I was dealt, and that a stand-in's is my best of those in play.
    - **Of what I or my stand-in wrote:** the flap at once, and its chore when it's opened. Each writer, including the eighth, also learns which chores are left on their own turn. So the second writer can always tell what the first wrote, and others may work it out by elimination.
-   - **Of my pick:** my last one, once everyone's is in. One that I replaced is never shown.
+   - **Of my pick:** my last one, once everyone's is in. One that I replaced or only tried is never shown, and nor is the fact that I tried one.
    - **Of my list of chores to point at:** the one that I pointed at in each round, and whether I'm asked again. The rest is never shown, even after the day ends.
 7. Nobody else can take my seat, even while the house stands empty, and one housemate who wanders off can't hold up the rest for good.
 8. Nothing that the others repeat can flood me off the server, so long as my client reads 8 KB a second.
 9. If we're all cut off, and one of us rejoins while the house is kept, the week is exactly as we left it.
+10. If I'm told a flap, and I make that pick and nobody changes theirs, that's the flap that opens for me.
+11. A `try` is never a move. My pick, and who the game is waiting for, stay as they were.
 
 ## Other rules
 - A week is seven days of play in one sitting, and not seven real days.
@@ -26,6 +28,9 @@ None.
 - Monday's count begins at flap 1, Tuesday's at flap 2, and so on.
 - The eighth chore is written for its writer, who has no choice left.
 - A ranking or a pick can be changed until the last one is in. A ranking then lasts all week.
+- The line that confirms my pick, or my stand-in's, is followed by one that gives its steps, which are the letters plus the number. The day's last pick gets none, since the deal follows at once.
+- If I'm counted first, that line gives the flap and who wrote it, or the chore if it's mine. Mine include the eighth, if it was written for me, and any that my stand-in wrote. For everyone else it ends `from wherever the count before yours ends.`, whoever has picked.
+- `try` gives just that line, to me alone. It takes the same words and numbers as `pick`, works all through picking, whether or not I've picked, and is refused at any other time. Like any line, it stops my stand-in. `help` and the prompt to pick mention it.
 - Pointing goes in rounds. Those who were in a closed circle or pointed at their own chore are settled for the day, and can't point again. The rest, and their chores, are still in play. There's another round if two or more are, and one who's left alone keeps their chore without pointing.
 - `point` takes a list of one or more chores, which lasts for that day. Each has to be in play and ranked no worse than your own, none may come twice, and your own may only come last. Otherwise the whole line is refused, and your earlier list stands.
 - In each round you point at the first chore on your list that's still in play. If there's none you're asked, even with nothing to gain, since being passed over would give your ranking away. Only those who are asked get a prompt, and it only offers chores in play.
@@ -42,7 +47,7 @@ None.
 - If more than 1,000 houses are empty, the one that has been empty longest is forgotten. A house that somebody is connected to never is.
 - When the first housemate comes back to an empty house, the two minutes before a skip start again.
 - During pointing, `look` and `rejoin` show what everyone was dealt on one line, in the order of the seats. From round 2, they add a line for who is settled and one for who is still in play. During picking, they show the teller, as in your prompt, and the counting order. Both hold whether or not you've moved.
-- Until the last one is in, `look` and `rejoin` also repeat the last ranking or pick that you or your stand-in made, in the words that confirmed it. They repeat your list in every round, without the chores that have left play, unless that leaves none or you're settled. Unless you're being asked, none of their lines begins with `>`.
+- Until the last one is in, `look` and `rejoin` also repeat the last ranking or pick that you or your stand-in made, in the words that confirmed it. A pick is followed by its line of steps, worked out afresh. They repeat your list in every round, without the chores that have left play, unless that leaves none or you're settled. Unless you're being asked, none of their lines begins with `>`.
 - A line may have 1,024 bytes of UTF-8, with no control characters but tabs. A housemate's bad line is just refused. Before joining, a line that isn't a command, a wrong key or five minutes of silence ends the connection.
-- Each seat may interrupt the house eight times at once, and then once a second, by talking, changing a move, joining or rejoining. Any more is refused. `look`, `start`, `skip` and a move that the game is waiting for never count.
+- Each seat may interrupt the house eight times at once, and then once a second, by talking, changing a move, joining or rejoining. Any more is refused. `look`, `try`, `start`, `skip` and a move that the game is waiting for never count.
 - A client that falls 64 KB behind, or stops reading for a minute, is disconnected. One piece of news that's over 64 KB by itself isn't counted, since stand-ins can play a whole week at once.

@@ -5,7 +5,7 @@ part rulebook
 import ./chores { Chore, Ranking }
 import ./refusal { Refusal }
 import ./rounds { Board, Pointing, Round }
-import ./teller { flap_count, is_counted_out, Opening, Pick, Teller, Writing }
+import ./teller { Flap, flap_count, Fold, is_counted_out, Opening, Pick, Teller, Writing }
 
 pub const min_housemates = 3
 pub const max_housemates = 8
@@ -77,6 +77,16 @@ pub fn Game.counting_seats(self) -> List<Int> {
 
 // Monday's count begins at flap 1, Tuesday's at flap 2, and so on.
 pub fn Game.first_flap(self) -> Int { @days.size + 1 }
+
+// The flap that this pick would open, for the seat that's counted first. Any other seat's flap
+// would give away the picks that are counted before its own, even once they're in.
+pub fn Game.foreseen_flap(self, seat: Int, pick: Pick) -> Flap? {
+  require @phase is :picking(_, _)
+
+  if seat != @counting_order(0) { return none }
+  var fold = Fold(@first_flap())
+  fold.open(pick)
+}
 
 pub fn Game.is_waiting_for(self, seat: Int) -> Bool {
   require 0 <= seat < @size

@@ -43,7 +43,8 @@ test "look and rejoin repeat what your stand-in chose, until the last move is in
 
     now += 2m
     house.act(house.client_at((seat + 1) % size), :skip("{client}"), now)
-    confirmation = Text(house.heard_by(client).lines().last() else panic("they were told"))
+    news = house.heard_by(client)
+    confirmation = news.cut_text("take over again.\n").1 else panic("they were told")
     expect confirmation.starts_with("You")
 
     house.act(client, :look, now)
@@ -52,6 +53,39 @@ test "look and rejoin repeat what your stand-in chose, until the last move is in
 
     house.come_back(seat, now)
     expect house.heard_by(client) == "{client} is back.\n{look}"
+  }
+}
+
+test "the flap that you're told may be your stand-in's, or the eighth that was written for you" (
+  size: HouseSize,
+  seed: Int,
+) {
+  var now = Clock.monotonic(), rng = random.new(seed)
+  var house = started_house(size, seed, now), heard = ""
+  client = house.client_at(size - 1)  // On Monday, the last seat is counted first.
+  now += 2m
+  house.act(house.client_at(0), :skip("{client}"), now)
+  while house.game is some(game) and game.phase is not :picking(_, _) {
+    seat = game.awaited_seats()[0]
+    house.act(house.client_at(seat), :play(stand_in.choose_move(game, seat, edit rng)), now)
+    heard.add("{house.heard_by(client)}\n")
+  }
+
+  expect heard.contains("You pick absent and ") and heard.count("That's ") == 1
+  house.hear_from(client)
+  for flap in 1..=8 {
+    house.act(client, :play(:pick(Pick { word: "lavender", number: flap })), now)
+    chore = Chore.all.first_where(each => heard.contains("write {each.name} under flap {flap}."))
+    writer = house.names()
+      .first_where(name => { heard.contains("{name} writes something under flap {flap}.") })
+
+    clause = if chore is some(own) {
+      "where you wrote {own.name}"
+    } else {
+      "which {writer else panic("somebody wrote it")} wrote"
+    }
+
+    expect house.heard_by(client).ends_with("\nThat's {8 + flap} steps, to flap {flap}, {clause}.")
   }
 }
 

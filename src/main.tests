@@ -491,6 +491,14 @@ data Flat { players: List<Text>, rejoins: List<Text> }
 
 // Ann has been dealt cooking, bob laundry, cat vacuuming and dan ironing.
 fn Flat.new(house: Str = "flat") -> Flat {
+  flat = Flat.at_picking(house)
+  for name in quartet { flat.ask(name, "pick red 1") }
+  for name in quartet { _ = flat.news(name) }
+  flat
+}
+
+// It's Monday, and nobody has picked. The count begins at flap 1, for dan, cat, bob and then ann.
+fn Flat.at_picking(house: Str = "flat") -> Flat {
   names = List.filled_by(4, i => "{house}p{i}")
   rejoins = move_in(house, names.map(name => name[..]))
   players = seats_in(send(names[0], "start\n"))
@@ -501,13 +509,17 @@ fn Flat.new(house: Str = "flat") -> Flat {
 
   orders = ["c i l v b d s t", "c v i l b d s t", "c i l v b d s t", "c l v i b d s t"]
   for seat, name in quartet { flat.ask(name, "rank {orders[seat]}") }
+  flat.write_in_order(day: 0)
+  flat
+}
+
+// The chores go in alphabetical order under flaps 1 to 8.
+fn Flat.write_in_order(self, day: Int) {
   for turn in 0..7 {
-    flat.ask(quartet[turn % 4], "write {Chore.all[turn].name} {turn + 1}")
+    @ask(quartet[(day + turn) % 4], "write {Chore.all[turn].name} {turn + 1}")
   }
 
-  for name in quartet { flat.ask(name, "pick red 1") }
-  for name in quartet { _ = flat.news(name) }
-  flat
+  for name in quartet { _ = @news(name) }
 }
 
 fn Flat.player(self, name: Str) -> Text { @players[quartet.find(name) else panic("who's that?")] }
@@ -531,6 +543,46 @@ fn Flat.renamed(self, text: Str) -> Text {
 fn Flat.point(self, lists: [Str]) -> ignorable Text {
   for seat in 0..3 { @ask(quartet[seat], "point {lists[seat]}") }
   @ask("dan", "point {lists[3]}")
+}
+
+const red_for_dan = "You pick red and 1.\nThat's 4 steps, to flap 4, where you wrote ironing.\n"
+const from_wherever = "steps, from wherever the count before yours ends.\n"
+
+test "the first to be counted is told their flap, and the others only that they picked"
+    with scenarios {
+  with_server(() => {
+    flat = Flat.at_picking()
+    expect flat.ask("dan", "pick red 1") == red_for_dan
+    for name in trio { expect flat.news(name) == "dan has picked.\n" }
+    expect flat.ask("dan", "look").contains("\n{red_for_dan}Waiting for ann, bob, cat.\n")
+    expect flat.ask("dan", "pick blue 2")
+      == "You pick blue and 2.\nThat's 6 steps, to flap 6, which bob wrote.\n"
+  })
+}
+
+test "the day's last pick is followed by the deal, and not by its steps" with scenarios {
+  with_server(() => {
+    flat = Flat.at_picking()
+    for name in trio {
+      expect flat.ask(name, "pick red 1") == "You pick red and 1.\nThat's 4 {from_wherever}"
+    }
+
+    news = flat.ask("dan", "pick red 1")
+    expect news.starts_with("You pick red and 1.\ndan counts round ")
+    expect news.contains("dan gets ironing.") and not news.contains("That's")
+  })
+}
+
+test "a later count isn't told its flap, even once the picks before it are in" with scenarios {
+  with_server(() => {
+    flat = Flat.at_picking()
+    flat.ask("dan", "pick red 1")
+    for name in ["cat", "bob"] {
+      told = "You pick blue and 2.\nThat's 6 {from_wherever}"
+      expect flat.ask(name, "pick blue 2") == told
+      expect flat.ask(name, "look").contains("\n{told}Waiting for ")
+    }
+  })
 }
 
 const three_in_play = "Still in play: bob has laundry, cat has vacuuming, dan has ironing.\n"

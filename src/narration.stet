@@ -7,7 +7,7 @@ import ./chores { Chore, Ranking }
 import ./game { Event, Game, misery_so_far, Move, writer_at }
 import ./refusal { Refusal }
 import ./rounds { Board, Round }
-import ./teller { Flap, Opening, Teller }
+import ./teller { Flap, Opening, Pick, Teller }
 
 const day_names = ["Monday", "Tuesday", "Wednesday", "Thursday", "Friday", "Saturday", "Sunday"]
 
@@ -20,13 +20,42 @@ pub fn View.describe(self, event: Event) -> Text {
   proved require if event is :week_ended { @game.phase is :over }
 
   match event {
-    :moved(mover, move) if mover == @seat => own_move(move)
+    :moved(mover, move) if mover == @seat => @confirmation(move)
     :moved(mover, move) => "{@names[mover]} {seen_by_others(move)}."
     :day_began(day) => @morning(day)
     :dealt(owner, opening) => count(@names[owner], opening)
     :rounds_played(played) => played.map(round => round_news(@names, round)).join("\n")
     :day_ended(board) => "{evening(@names, board)}\n{@own_misery(board)}"
     :week_ended => standings(@names, @game.totals(), @game.winners())
+  }
+}
+
+// The day's last pick has already ended the picking, so it gets no second line.
+fn View.confirmation(self, move: Move) -> Text {
+  if move is :pick(pick) and @landing(pick) is some(line) { return "{own_move(move)}\n{line}" }
+  own_move(move)
+}
+
+// Says where this pick's count would land, or returns none if it isn't the time to pick.
+fn View.landing(self, pick: Pick) -> Text? {
+  :picking(teller, _) = @game.phase else return none
+  place = if @game.foreseen_flap(@seat, pick) is some(flap) {
+    "to flap {flap}, {@flap_clause(teller, flap)}"
+  } else {
+    "from wherever the count before yours ends"
+  }
+
+  "That's {pick.steps()} steps, {place}."
+}
+
+// Like the flap's label, this only names the chore to its writer.
+fn View.flap_clause(self, teller: Teller, flap: Flap) -> Text {
+  turn = teller.writings.find_where(each => each.flap == flap) else panic("every flap is written")
+  writer = @game.writer(turn)
+  if writer == @seat {
+    "where you wrote {teller.writings[turn].chore.name}"
+  } else {
+    "which {@names[writer]} wrote"
   }
 }
 
@@ -137,7 +166,7 @@ pub fn View.summary(self) -> Text {
     :ranking(_) | :writing(_) | :picking(_, _) | :over => ""
   }
 
-  reminder = if @game.pending_move(@seat) is some(move) { "\n{own_move(move)}" } else { "" }
+  reminder = if @game.pending_move(@seat) is some(move) { "\n{@confirmation(move)}" } else { "" }
   "{@week_so_far()}{today}{reminder}"
 }
 

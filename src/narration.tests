@@ -1,4 +1,4 @@
-import ./teller { Pick, Writing }
+import ./teller { Writing }
 
 const names: List<Text> = ["ann", "bob", "zoë"]
 
@@ -211,7 +211,9 @@ test "once you've picked, the summary has the teller and the order as your promp
     The count will begin at flap 1, for zoë, then bob, then ann.
     """
   expect story(monday()[..10], 0).contains("\n{both}\nEach count steps")
-  expect summary_after(monday()[..11], 0).ends_with("\n{both}\nYou pick blue and 2.")
+  expect summary_after(monday()[..11], 0).ends_with(
+    "\n{both}\nYou pick blue and 2.\nThat's 6 steps, from wherever the count before yours ends."
+  )
 }
 
 // Each day the chores are written in order from where the count begins. Each count takes two steps,

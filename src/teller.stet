@@ -9,6 +9,8 @@ pub type Flap = Int where 1 <= it <= flap_count
 
 pub data Pick { word: Text, number: Flap }
 
+pub fn Pick.steps(self) -> Int { @word.char_count() + @number }
+
 // The flaps that are still closed, in the order that the next count will go round them.
 pub type Fold { pub readonly flaps: List<Flap> }
   claim @flaps.all_distinct(flap => flap)
@@ -57,7 +59,7 @@ pub fn Fold.open(edit self, pick: Pick) -> Flap {
   claim @flaps.size == (old @flaps).size - 1
   claim every flap in @flaps { flap != result and (old @flaps).has(flap) }
 
-  steps = pick.word.char_count() + pick.number
+  steps = pick.steps()
   proof finger_goes_round(steps, @flaps.size)
   at = (steps - 1) % @flaps.size
   flap = @flaps[at]

@@ -16,7 +16,7 @@ pub type Command =
   | act(Action)
 
 // What a housemate can do in their house.
-pub type Action = look | say(Text) | start | skip(name: Text) | play(Move)
+pub type Action = look | say(Text) | start | skip(name: Text) | try_pick(Pick) | play(Move)
 
 pub const help_text = """
   Commands:
@@ -26,6 +26,7 @@ pub const help_text = """
     rank CHORE...     rank all eight chores, least hated first
     write CHORE FLAP  on your turn, hide a chore under a flap
     pick WORD NUMBER  choose your count: a step for each letter, then NUMBER more
+    try WORD NUMBER   see where a count would land, without picking it
     point CHORE...    ask for a chore you'd rather have, or keep your own
                       You may give several, best first, for the rounds to come.
     say MESSAGE       talk to your housemates
@@ -57,7 +58,7 @@ pub fn parse(line: [u8]) -> Command fails Refusal {
     ["skip", name] => :act(:skip(name))
     ["skip", ..] => fail Refusal.skip_usage
     ["say", _, ..] => :act(:say((typed.cut(' ').1 else fail Refusal.unknown_command).trim()))
-    else => :act(:play(parse_move(lowered.replace(",", " ").words().list())))
+    else => :act(parse_move_or_try(lowered.replace(",", " ").words().list()))
   }
 }
 
@@ -65,6 +66,11 @@ pub fn parse(line: [u8]) -> Command fails Refusal {
 // into ss. Lowering takes İ to i, and folding takes ς to σ.
 fn without_case(text: Str) -> Text {
   unicode.nfc(unicode.fold_simple(unicode.lower_simple(unicode.nfc(text))))
+}
+
+fn parse_move_or_try(words: [Str]) -> Action fails Refusal {
+  if words is not ["try", ..] { return :play(parse_move(words)) }
+  :try_pick(parse_pick(words[1..]) else fail Refusal.try_usage)
 }
 
 fn parse_move(words: [Str]) -> Move fails Refusal {
@@ -79,14 +85,17 @@ fn parse_move(words: [Str]) -> Move fails Refusal {
       })
     }
     ["write", ..] => fail Refusal.write_usage
-    ["pick", word, number] if word.char_list().all(c => is_visible_letter(c)) => {
-      :pick(Pick { word, number: parse_flap(number) else fail Refusal.pick_usage })
-    }
-    ["pick", ..] => fail Refusal.pick_usage
+    ["pick", ..] => :pick(parse_pick(words[1..]) else fail Refusal.pick_usage)
     ["point", _, ..] => :point(words[1..].map(word => parse_chore(word)))
     ["point"] => fail Refusal.point_usage
     else => fail Refusal.unknown_command
   }
+}
+
+fn parse_pick(words: [Str]) -> Pick? {
+  [word, number] = words else return none
+  if not word.char_list().all(c => is_visible_letter(c)) { return none }
+  Pick { word, number: try parse_flap(number) }
 }
 
 // Any beginning of a chore's name will do.

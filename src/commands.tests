@@ -64,6 +64,18 @@ test "a pick is a word of letters and a number from 1 to 8" {
   expect parse("pick {each("3", "r2d2 3", "red", "3 red", "dark red 3")}") fails :pick_usage
 }
 
+test "try takes just the words and numbers that pick does" {
+  word = each("", "red", "Straße", "Zoe\u{308}", "r3d", "red\u{3164}", "dark red", ",red,")
+  number = each("", "0", "1", "08", "9", "+1", "one", "1 1")
+  picked = parse("pick {word} {number}") catch _ {
+    expect parse("try {word} {number}") fails :try_usage
+    return
+  }
+
+  expect picked is :act(:play(:pick(pick)))
+    and parse("TRY {word} {number}") == :act(:try_pick(pick))
+}
+
 test "a word or a name keeps the letters that were typed" {
   expect parse("pick Weiß 1") == :act(:play(:pick(Pick { word: "weiß", number: 1 })))
   expect parse("pick İki 1") == :act(:play(:pick(Pick { word: "iki", number: 1 })))

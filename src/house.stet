@@ -7,6 +7,7 @@ import ./game { Game, HouseSize, max_housemates, min_housemates, Move }
 import ./narration { look_alike, same_own_move, View }
 import ./refusal { Refusal }
 import ./stand_in
+import ./teller { Pick }
 
 const time_to_move = 2m     // After this, the others may skip a housemate who is still connected.
 const time_to_return = 10m  // An empty house keeps its week for this long.
@@ -160,7 +161,7 @@ pub fn House.is_interruption(self, client: Int, action: Action) -> Bool {
   match action {
     :say(_) => true
     :play(_) => not @awaited_seats().has(@seat_of(client))
-    :look | :start | :skip(_) => false
+    :look | :start | :skip(_) | :try_pick(_) => false
   }
 }
 
@@ -184,6 +185,7 @@ pub fn House.act(edit self, client: Int, action: Action, now: MonotonicTime) fai
     :say(message) => @tell_everyone("<{@members[seat].name}> {message}")
     :start => @start(seat, now)
     :skip(name) => @skip(name, now)
+    :try_pick(pick) => @tell(seat, @landing(seat, pick))
     :play(move) => @play(seat, move, now)
   }
 }
@@ -310,6 +312,11 @@ pub proof fn outlook_keeps_secrets(a: House, b: House, seat: Int) {
   if a.game is some(x) and b.game is some(y) { narration.same_are_awaited(x, y, seat) }
   narration.summary_keeps_secrets(a.view(seat), b.view(seat))
   if a.awaited_seats().has(seat) { narration.prompt_keeps_secrets(a.view(seat), b.view(seat)) }
+}
+
+fn House.landing(self, seat: Int, pick: Pick) -> Text fails Refusal {
+  if @game is none { fail Refusal.not_started }
+  @view(seat).landing(pick) else fail Refusal.wrong_phase
 }
 
 fn House.view(self, seat: Int) -> View {

@@ -1,6 +1,6 @@
 import ./chores { Chore, Ranking }
 import ./rounds { Board }
-import ./teller { Pick, Teller, Writing }
+import ./teller { Teller, Writing }
 
 // Each client's number is also its name and its key.
 fn started_house(size: HouseSize, seed: Int, now: MonotonicTime) -> House {

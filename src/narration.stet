@@ -37,7 +37,7 @@ fn View.confirmation(self, move: Move) -> Text {
 }
 
 // Says where this pick's count would land, or returns none if it isn't the time to pick.
-fn View.landing(self, pick: Pick) -> Text? {
+pub fn View.landing(self, pick: Pick) -> Text? {
   :picking(teller, _) = @game.phase else return none
   place = if @game.foreseen_flap(@seat, pick) is some(flap) {
     "to flap {flap}, {@flap_clause(teller, flap)}"
@@ -205,7 +205,7 @@ pub fn View.prompt(self) -> Text {
     :picking(teller, _) => """
       {@teller_and_order(teller)}
       Each count steps once per letter, then NUMBER more, going on from where the last one ended.
-      > In secret: pick WORD NUMBER, with a number from 1 to 8.
+      > In secret: pick WORD NUMBER, with a number from 1 to 8. To check a count, try WORD NUMBER.
       """
     :pointing(pointing) => pointing_prompt(pointing.board, @seat, @ranking())
     :over => "The week is over."

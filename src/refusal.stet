@@ -26,6 +26,7 @@ pub table Refusal | message: Str {
   rank_usage      | "type rank and then all eight chores, once each, least hated first."
   write_usage     | "type write CHORE FLAP, with a flap from 1 to 8."
   pick_usage      | "type pick WORD NUMBER, with a word of letters and a number from 1 to 8."
+  try_usage       | "type try WORD NUMBER, with a word of letters and a number from 1 to 8."
   point_usage     | "type point and then one or more chores, best first."
   rejoin_usage    | "type rejoin HOUSE NAME KEY, as you were told when you joined."
   no_such_seat    | "no seat is being kept for that house, name and key."

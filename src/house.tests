@@ -156,12 +156,12 @@ fn House.heard_by(edit self, client: Int) -> Text {
 }
 
 // What this seat would be told if it rejoined, looked or tried anything else just now.
-fn House.probe(self, seat: Int, moves: [Move], now: MonotonicTime) -> List<Text> {
+fn House.probe(self, seat: Int, moves: [Move], tried: Pick, now: MonotonicTime) -> List<Text> {
   client = @client_at(seat)
   var house = copy self
   house.come_back(seat, now)
   var replies: List<Text> = [house.heard_by(client)]
-  actions = [Action.look, :start] + @names().map(name => Action.skip(name))
+  actions = [Action.look, :start, :try_pick(tried)] + @names().map(name => Action.skip(name))
   for action in actions + moves.map(move => Action.play(move)) {
     house = copy self
     house.act(client, action, now) catch refusal {
@@ -189,11 +189,18 @@ fn Twins.compare(edit self) {
     moves.push(:point([chore]))
   }
 
-  expect @houses[0].probe(@watcher, moves, @now) == @houses[1].probe(@watcher, moves, @now)
+  tried = @any_pick()
+  replies = @houses.map(house => house.probe(@watcher, moves, tried, @now))
+  expect replies[0] == replies[1]
 }
 
-// `moves` has one for each house.
+// `moves` has one for each house. In the second, the others also try a pick before they make one.
 fn Twins.play(edit self, seat: Int, moves: [Move]) {
+  if seat != @watcher and moves[1] is :pick(_) {
+    tried = @any_pick()
+    @houses[1].act(@houses[1].client_at(seat), :try_pick(tried), @now)
+  }
+
   for world, edit house in @houses { house.act(house.client_at(seat), :play(moves[world]), @now) }
   @compare()
 }
@@ -375,6 +382,33 @@ test "what others wrote changes nothing that you're told before the deal" (
     if seat != (twins.watcher + 1) % size {
       twins.play(seat, List.filled(2, Move.pick(twins.any_pick())))
     }
+  }
+}
+
+test "at any point in a week, a try only sends its answer, and leaves the week as it was" (
+  size: HouseSize,
+  seed: Int,
+  pick: Pick,
+) {
+  var now = Clock.monotonic(), rng = random.new(seed)
+  var house = started_house(size, seed, now)
+  while house.game is some(game) {
+    now += 1s
+    client = rng.below(size)
+    var after = copy house
+    if game.phase is :picking(_, _) {
+      after.act(client, :try_pick(pick), now)
+      expect after.take_notices() is [notice] and notice.client == client
+    } else {
+      expect after.act(client, :try_pick(pick), now) fails :wrong_phase
+    }
+
+    expect after.game == game
+      and after.members == house.members
+      and after.asked_at == house.asked_at
+    seat = rng.choice(game.awaited_seats()) else panic("somebody is awaited")
+    house.act(house.client_at(seat), :play(stand_in.choose_move(game, seat, edit rng)), now)
+    _ = house.take_notices()
   }
 }
 

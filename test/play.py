@@ -46,7 +46,9 @@ class Player:
             flap = self.rng.choice(re.findall(r"\d", line))
             return f"write {self.favorite(self.unwritten)} {flap}"
         if line.startswith("> In secret: pick"):
-            return f"pick {'a' * self.word_length} {self.rng.randint(1, 8)}"
+            self.number = self.rng.randint(1, 8)
+            pick = f"{'a' * self.word_length} {self.number}"
+            return f"try {pick}\npick {pick}"
         if line.startswith("> In secret: point"):
             chores = sorted((self.held[name] for name in self.in_play), key=self.ranking.index)
             count = self.rng.randint(1, chores.index(self.held[self.name]) + 1)
@@ -58,12 +60,16 @@ class Player:
     def observe(self, line):
         if line.startswith("==="):
             self.dealt, self.held, self.wants, self.written = {}, {}, {}, {}
-            self.in_play = set()
+            self.in_play, self.writers, self.landings = set(), {}, set()
             self.fold = [(self.days + i) % 8 + 1 for i in range(8)]
         elif line.startswith("Left to write"):
             self.unwritten = re.findall(r"(\w+) \d", line)
         elif m := re.fullmatch(r"You write (\w+) under flap (\d)\.", line):
             self.written[int(m[2])] = m[1]
+        elif m := re.fullmatch(r"(\w+) writes something under flap (\d)\.", line):
+            self.writers[int(m[2])] = m[1]
+        elif line.startswith("That's"):
+            self.landings.add(line)
         elif m := re.fullmatch(r"\w+ counts round (.*): (\S+) and (\d) more opens flap (\d)\.", line):
             assert m[1].split() == [str(flap) for flap in self.fold], line
             for _ in range(len(m[2].split("-")) + int(m[3])):
@@ -72,6 +78,8 @@ class Player:
             assert self.opened == int(m[4]), line
         elif m := re.fullmatch(r'".*" (\w+) gets (\w+)\.', line):
             assert self.written.get(self.opened, m[2]) == m[2], line
+            if m[1] == self.name:
+                self.check_landing(m[2])
             self.dealt[m[1]] = self.held[m[1]] = m[2]
             self.in_play.add(m[1])
         elif m := re.fullmatch(r"(\w+) (?:keeps|points at (\w+)'s) \w+", line):
@@ -86,6 +94,15 @@ class Player:
             self.check_day(dict(re.findall(r"(\w+) does (\w+)", line)))
         elif m := re.fullmatch(r"(\d+) #+ (\w+)", line):
             self.totals[m[2]] = int(m[1])
+
+    def check_landing(self, chore):
+        if self.dealt:
+            place = "from wherever the count before yours ends"
+        elif self.opened in self.written:
+            place = f"to flap {self.opened}, where you wrote {chore}"
+        else:
+            place = f"to flap {self.opened}, which {self.writers[self.opened]} wrote"
+        assert self.landings == {f"That's {self.word_length + self.number} steps, {place}."}
 
     def play_round(self):
         assert set(self.wants) == self.in_play

@@ -82,10 +82,28 @@ pub fn Game.first_flap(self) -> Int { @days.size + 1 }
 // would give away the picks that are counted before its own, even once they're in.
 pub fn Game.foreseen_flap(self, seat: Int, pick: Pick) -> Flap? {
   require @phase is :picking(_, _)
+  claim (result is not none) == (seat == counted_at(self, 0))
 
   if seat != @counting_order(0) { return none }
   var fold = Fold(@first_flap())
   fold.open(pick)
+}
+
+// Whatever move is made next, a foreseen flap is still foreseen. Or else that move brings on the
+// deal, and the flap opens for you if that pick was your last.
+pub fn foreseen_flap_opens(game: Game, seat: Int, pick: Pick, mover: Int, move: Move) -> Bool
+    fails nothing {
+  proved require game.phase is :picking(_, _), 0 <= seat < game.size, 0 <= mover < game.size
+  claim result
+
+  flap = game.foreseen_flap(seat, pick) else return true
+  var after = copy game
+  events = after.play(mover, move) catch _ { return true }
+  if after.phase is :picking(_, _) { return after.foreseen_flap(seat, pick) == flap }
+
+  is_last = if mover == seat { move == :pick(pick) } else { game.pending_move(seat) == :pick(pick) }
+  if not is_last { return true }
+  events.get(1) is some(:dealt(owner, opening)) and owner == seat and opening.found.flap == flap
 }
 
 pub fn Game.is_waiting_for(self, seat: Int) -> Bool {

@@ -179,6 +179,19 @@ pub fn House.act(edit self, client: Int, action: Action, now: MonotonicTime) fai
   // The move that you type is never made for anyone else.
   claim before House.play(house, mover, _, _) { house.members.get(mover)?.client == client }
 
+  // A try works just during picking. It changes nothing, and only you are sent its answer.
+  claim if action is :try_pick(_) {
+    succeeds == (old @game is some(game) and game.phase is :picking(_, _))
+      and identical(self, House { ..old self, notices: @notices })
+      and if succeeds {
+        @notices.last() is some(answer)
+          and answer.client == client
+          and @notices == old @notices + [answer]
+      } else {
+        @notices == old @notices
+      }
+  }
+
   seat = @seat_of(client)
   match action {
     :look => @tell(seat, @outlook(seat))

@@ -90,9 +90,17 @@ pub proof fn summary_keeps_secrets(a: View, b: View) {
 
   prove a.game.pending_move(a.seat) == b.game.pending_move(b.seat)
 
+  if a.game.pending_move(a.seat) is some(:pick(pick)) { landing_keeps_secrets(a, b, pick) }
+
   if a.game.phase is :picking(x, _) and b.game.phase is :picking(y, _) {
     labels_keep_secrets(a, b, x, y)
   }
+}
+
+// Where your count lands depends on nobody else's pick, and on no chore that they wrote.
+pub proof fn landing_keeps_secrets(a: View, b: View, pick: Pick) {
+  require views_look_alike(a, b)
+  claim if a.landing(pick) returns x and b.landing(pick) returns y { x == y }
 }
 
 pub proof fn prompt_keeps_secrets(a: View, b: View) {
@@ -132,6 +140,8 @@ pub proof fn description_keeps_secrets(a: View, b: View, x: Event, y: Event) {
   require views_look_alike(a, b), events_look_alike(x, y, a.seat)
   require if x is :week_ended { a.game.phase is :over }
   claim if a.describe(x) returns first and b.describe(y) returns second { first == second }
+
+  if x is :moved(_, :pick(pick)) { landing_keeps_secrets(a, b, pick) }
 }
 
 // Whether a move is refused, and the reason that's given, depend on no secret.

@@ -83,6 +83,7 @@ pub fn Game.first_flap(self) -> Int { @days.size + 1 }
 pub fn Game.foreseen_flap(self, seat: Int, pick: Pick) -> Flap? {
   require @phase is :picking(_, _)
   claim (result is not none) == (seat == counted_at(self, 0))
+  claim if result is not none { result == teller.counted_flap(Fold(@days.size + 1), pick) }
 
   if seat != @counting_order(0) { return none }
   var fold = Fold(@first_flap())
@@ -103,6 +104,10 @@ pub fn foreseen_flap_opens(game: Game, seat: Int, pick: Pick, mover: Int, move: 
 
   is_last = if mover == seat { move == :pick(pick) } else { game.pending_move(seat) == :pick(pick) }
   if not is_last { return true }
+  prove events.get(1) is some(:dealt(owner, opening))
+    and owner == seat
+    and opening.pick == pick
+    and opening.fold.flaps == Fold(game.days.size + 1).flaps
   events.get(1) is some(:dealt(owner, opening)) and owner == seat and opening.found.flap == flap
 }
 

@@ -22,12 +22,19 @@ Then, on each of seven days:
 |-|-|
 | `write cooking 3` | Hide a chore under a flap, on your turn. The others see which flap, but not which chore. |
 | `pick blue 2` | Secretly choose your count: a step round the closed flaps for each letter, and then that many more. |
+| `try blue 2` | See where a count would land, without picking it. Only you see the answer. |
 | `point dishes bins` | Secretly ask for a chore that you'd rather have, or keep your own. You may give several, best first. Everyone in a closed circle gets what they pointed at. |
 
 Each count goes on from where the last one ended. So the first to be counted can aim exactly, and the rest have to guess where those before them will land. That's the rigging: you know what you wrote, and you can see who wrote everything else.
 
     cat counts round 1 2 3 4 5 6 7 8: R-E-D and 1 more opens flap 4.
         "A pressing matter awaits you." cat gets ironing.
+
+The server counts for you after a `pick` or a `try`, and when `look` repeats your pick. The day's last pick goes straight to the deal. Only the first to be counted is told a flap, since anyone else's would give away the picks before theirs, even once those are in.
+
+    That's 4 steps, to flap 4, where you wrote ironing.
+    That's 6 steps, to flap 6, which bob wrote.
+    That's 6 steps, from wherever the count before yours ends.
 
 Pointing goes in rounds. If you were in a closed circle or kept your own chore, you're settled for the day. The rest, and their chores, are still in play, and go again while there are two or more. In each round you point at the first chore on your list that's still in play, and you're only asked again if there's none. So a longer list saves waiting. You can replace it whenever a round is waiting for someone.
 
@@ -50,13 +57,14 @@ The others see each time that you move. Beyond that, they're only shown this:
 |-|-|
 | Your ranking | What you point at in each round, which can't be a chore that you ranked worse than your own, and your total on Sunday night. A stand-in points at your best chore in play, so that's shown too. |
 | What you write | The flap at once, and its chore when it's opened. Each writer also learns which chores are left on their own turn. So the second writer can always tell what the first wrote, and later ones can narrow it down. |
-| Your pick | Your last one, once everyone's is in. One that you replaced is never shown. |
+| Your pick | Your last one, once everyone's is in. One that you replaced or only tried is never shown. |
 | Your list of chores to point at | The one that you point at in each round, and whether you're asked again. The rest is never shown, even after the day ends. |
 
 ## What's proved
 These hold for every game and every move (src/teller.stet, swaps.stet, rounds.stet, round_rules.stet, game.stet and rulebook.stet):
 - The game accepts a move exactly if it's in the right phase and turn and within the rules, and a refused one leaves the game as it was. Your last ranking, pick or list is the one that counts, and only for your seat. The server may ask you to wait a second before you change one.
 - The flap that opens is the one that you'd reach by stepping round the starting fold, once for each letter and then by the number. Nothing else affects it. The day's first count starts from a fresh fold, and each later one from the fold that the last one left.
+- During picking, the game foresees a flap for the first to be counted, and for nobody else. If your last pick is the one that it was foreseen for, that flap opens for you, whatever the others pick. The line that tells you so, with its steps, writer or chore, is only tested.
 - You're dealt the chore that's written under the flap that your own pick opened, and no chore is dealt to two people. After every round, each chore that was dealt still has exactly one owner.
 - No round leaves you with a chore that you ranked worse than the one that you were dealt.
 - In each round, everyone in play points at the first chore on their list that's still in play, and is asked exactly if there's none. A round is played as soon as nobody needs asking, and the day ends as soon as fewer than two are in play. Each day begins with no lists.
@@ -67,13 +75,14 @@ These hold for every game and every move (src/teller.stet, swaps.stet, rounds.st
 - No move makes the game's rules panic or loop. An unfinished game is always waiting for somebody, and a stand-in always has a move that's accepted. When it points, that's at your best chore in play.
 
 Secrecy (src/secrecy.stet, house.stet and stand_in.stet):
-- If two games differ only in what's secret from you, you'd get the same text in both for each piece of news, each prompt, and the account of the game that `look` and `rejoin` give. Your move would be refused in both or neither, for the same reason, and your stand-in would make the same move.
+- If two games differ only in what's secret from you, you'd get the same text in both for each piece of news, each prompt, the answer to a `try`, and the account of the game that `look` and `rejoin` give. Your move would be refused in both or neither, for the same reason, and your stand-in would make the same move.
 - The game only announces picks once everyone's is in, and everyone's totals after the seventh day. Of your list, it only announces the chore that you point at in a round that's played.
 - This stops at the text for one seat. That it's sent to that seat alone, with nothing secret added, is only tested, and nothing checks timing.
 
 Seats (src/house.stet):
 - Rejoining takes a seat only with that seat's name and key, and joining never takes one or happens in the middle of a week.
 - The move that you type is only made for your own seat. Any others that follow are for seats that have a stand-in.
+- The house answers a `try` exactly during picking, with one message for you alone. That changes nothing in the game, the seats or the timer. Like any line that you type, it also stops your stand-in, which the others are told.
 - Quitting or a skip only gives that one seat a stand-in. A skip only works on someone who is awaited, and who is cut off or has had two minutes by the house's timer.
 - Losing your connection during a week and rejoining change nothing in the game, and nobody else's seat. Of those who rejoin, only the first back in an empty house restarts the two minutes.
 - A house that a lost connection empties during a week is due to be forgotten after exactly ten minutes. One that somebody is connected to is never due.
@@ -81,11 +90,12 @@ Seats (src/house.stet):
 
 ## What's only tested
 - That what you type reaches the rules as your move, with your word's letters as you typed them, and that the text truly says what came of it.
-- That each text goes to the right connection. src/house.tests plays whole weeks twice, with different secrets and unused choices, and compares all that one housemate is told, including refusals, `look`, rejoining and stand-ins' moves. In houses of seven or eight, it only varies the hidden chores until the first deal.
+- That each text goes to the right connection. src/house.tests plays whole weeks twice, with different secrets and unused choices, and compares all that one housemate is told, including refusals, `look`, `try`, rejoining and stand-ins' moves. In houses of seven or eight, it only varies the hidden chores until the first deal.
 - That the server keeps and forgets houses when it should, including after a `quit` and past 1,000 empty ones. src/state.tests compares it with a plain model.
 - That the two minutes start again with each round, and that a skip is accepted when it's due, so that one housemate can finish a week that the others have left.
 - That keys, seats, and a stand-in's ranking, chore and number are drawn at random, and that a stand-in leaves your list alone until it runs out.
 - That nobody can flood you off the server by talking, changing a move or reconnecting, and that you hear all of a week that stand-ins finish at once.
+- That a `try` takes the same words and numbers as `pick`, and never counts as an interruption.
 - Players who act at the same moment, and slow or rude clients.
 
 test/play.py plays whole weeks in 51 houses at once on the built server, and checks the rules from the players' side. test/outage.py empties 1,001 full houses there, and rejoins the last 1,000.

@@ -61,32 +61,34 @@ The others see each time that you move. Beyond that, they're only shown this:
 | Your list of chores to point at | The one that you point at in each round, and whether you're asked again. The rest is never shown, even after the day ends. |
 
 ## What's proved
-These hold for every game and every move (src/teller.stet, swaps.stet, rounds.stet, round_rules.stet, game.stet and rulebook.stet):
+The proofs are about what the game works out. Reading what you type, and putting the result into the right words, are only tested.
+
+The rules, for every game and every move (src/teller.stet, swaps.stet, rounds.stet, round_rules.stet, game.stet and rulebook.stet):
 - The game accepts a move exactly if it's in the right phase and turn and within the rules, and a refused one leaves the game as it was. Your last ranking, pick or list is the one that counts, and only for your seat. The server may ask you to wait a second before you change one.
-- The flap that opens is the one that you'd reach by stepping round the starting fold, once for each letter and then by the number. Nothing else affects it. The day's first count starts from a fresh fold, and each later one from the fold that the last one left.
-- During picking, the game foresees a flap for the first to be counted, and for nobody else. If your last pick is the one that it was foreseen for, that flap opens for you, whatever the others pick. The line that tells you so, with its steps, writer or chore, is only tested.
+- The flap that opens is the one that you'd reach by stepping round the closed flaps, once for each letter and then by the number. Nothing else affects it. The day's first count has all eight flaps, and each later one goes on from where the last one ended.
+- If you're counted first, the game can work out your flap before the deal. Stay with that pick, and that flap opens for you, whatever the others pick. It works out nobody else's.
 - You're dealt the chore that's written under the flap that your own pick opened, and no chore is dealt to two people. After every round, each chore that was dealt still has exactly one owner.
 - No round leaves you with a chore that you ranked worse than the one that you were dealt.
 - In each round, everyone in play points at the first chore on their list that's still in play, and is asked exactly if there's none. A round is played as soon as nobody needs asking, and the day ends as soon as fewer than two are in play. Each day begins with no lists.
 - Everyone in a closed circle gets what they pointed at, and everyone else keeps what they had. Just those in a circle or pointing at their own chore become settled, and every round settles somebody. The list of circles has exactly those whose chore changes, each once and in pointing order.
 - If everyone points at their best chore in play in every round, no group could all have done better by swapping what they were dealt among themselves.
 - The day that's recorded is the one after the last round. A week ends after exactly seven days, your total adds up your own ranking's places for your recorded chores, and the winners are exactly those with the lowest.
-- Until the last one is in, the move that the game holds for `look` and `rejoin` to repeat is the last that was made for your seat, and there's none before you've moved, or once you're settled or asked again. Its wording, and what it has of your list after a round, are only tested.
+- While you may still change your ranking, pick or list, the game keeps the last one that you or your stand-in gave, for `look` and `rejoin` to repeat. It has none before you've moved, or once you're settled or asked again. What's left of your list after a round is only tested.
 - No move makes the game's rules panic or loop. An unfinished game is always waiting for somebody, and a stand-in always has a move that's accepted. When it points, that's at your best chore in play.
 
 Secrecy (src/secrecy.stet, house.stet and stand_in.stet):
-- If two games differ only in what's secret from you, you'd get the same text in both for each piece of news, each prompt, the answer to a `try`, and the account of the game that `look` and `rejoin` give. Your move would be refused in both or neither, for the same reason, and your stand-in would make the same move.
+- If two games differ only in what's secret from you, you'd get the same text in both for each piece of news, each prompt, the answer to a `try`, and the account of the game that `look` and `rejoin` give. Your move would be refused in both or neither, for the same reason, and with the same luck your stand-in would make the same move.
 - The game only announces picks once everyone's is in, and everyone's totals after the seventh day. Of your list, it only announces the chore that you point at in a round that's played.
-- This stops at the text for one seat. That it's sent to that seat alone, with nothing secret added, is only tested, and nothing checks timing.
+- This stops at the text for one seat. That you're sent your own seat's text and nobody else's, with nothing secret added, is only tested. Nothing checks whether timing gives a secret away.
 
 Seats (src/house.stet):
 - Rejoining takes a seat only with that seat's name and key, and joining never takes one or happens in the middle of a week.
 - The move that you type is only made for your own seat. Any others that follow are for seats that have a stand-in.
-- The house answers a `try` exactly during picking, with one message for you alone. That changes nothing in the game, the seats or the timer. Like any line that you type, it also stops your stand-in, which the others are told.
+- A `try` is answered all through picking, and at no other time. Its answer is one message for you alone, and changes nothing in the game or the timer.
 - Quitting or a skip only gives that one seat a stand-in. A skip only works on someone who is awaited, and who is cut off or has had two minutes by the house's timer.
 - Losing your connection during a week and rejoining change nothing in the game, and nobody else's seat. Of those who rejoin, only the first back in an empty house restarts the two minutes.
-- A house that a lost connection empties during a week is due to be forgotten after exactly ten minutes. One that somebody is connected to is never due.
-- This stops at one house. Finding your house, making keys, when else the timer restarts and when a stand-in stops are only tested.
+- If a lost connection empties a house during a week, its time runs out after exactly ten minutes. It never runs out while somebody is connected. The limit of 1,000 empty houses can still end it sooner.
+- This stops at one house. Finding and keeping your house, making keys and when else the timer restarts are only tested. So is that any line you type, even a `try`, stops your stand-in and tells the others that you're back.
 
 ## What's only tested
 - That what you type reaches the rules as your move, with your word's letters as you typed them, and that the text truly says what came of it.
@@ -100,4 +102,4 @@ Seats (src/house.stet):
 
 test/play.py plays whole weeks in 51 houses at once on the built server, and checks the rules from the players' side. test/outage.py empties 1,001 full houses there, and rejoins the last 1,000.
 
-Outside making a move and choosing a stand-in's, indexes and other assumptions are checked at run time. If one fails, that command is undone and its connection ends.
+Only the rules for a move, and a stand-in's choice of one, are proved never to panic. Elsewhere, indexes and other assumptions are checked at run time. If one fails, that command is undone and its connection ends.

@@ -24,3 +24,31 @@ All but the last two are gaps that README.md or NOTES.md already names. Each was
 - **Names:** राम is refused, and "аnn" with a Cyrillic а can join beside ann.
 - **Someone who's cut off when the week ends never learns who won.** They're moved out, and their `rejoin` gets `no seat is being kept`.
 - **Rule 8 may promise too much.** Seven scripts with the longest names and words played a week in 0.3 seconds, around a skipped housemate who read 8 KB a second through an 8 KB receive buffer. That housemate was disconnected as too far behind. With the usual buffer they weren't. It's only a bug if playing counts as something that "the others repeat".
+
+## 2027-01-07, a second look at the same code
+One bug, which is only cosmetic. The bug and the gaps above weren't tried again.
+
+### Tried, on the built server
+- 1,000 weeks in 40 houses, one after another on the same connections, with people joining, quitting and rejoining between them. The checker in test/play.py agreed with every week.
+- Every Unicode character as the word of a `try`. Every accepted letter in a house's and a player's name, and then the `rejoin` line that it gave, which always worked.
+- Lines cut up between packets, even within a letter or a CRLF at the limit. A bare CR, NUL, telnet's codes, HTTP, a line of 9 MB, and a connection that closes in the middle of a `pick`.
+- 30,000 houses started and then quit or cut off. Memory stayed at 4.3 MB, and each order of three seats came up about equally often.
+- Two housemates sending `look` without pause, one of them reading nothing. Another house's answers took 4 ms at most, and the one who read nothing could still rejoin.
+- Seven talking as fast as they may for 100 seconds, and moving out and in to use the eighth seat's allowance too. The eighth read 8 KB a second, through buffers down to 2 KB, and stayed connected.
+- A full server, and housemates who were silent for ten minutes.
+
+### Bug: Greek names and words that end in ς are misspelled
+- **Input:** `join flat νίκος`, or `join flat Νίκος`. During picking, `pick λόγος 2`.
+- **Right answer:** `νίκος moves into flat.` and `You pick λόγος and 2.` NOTES.md only says that names are shown in lower case, which νίκος already is. Greek doesn't end a word with σ, and most Greek men's names end in ς.
+- **What it did:** `νίκοσ moves into flat.` and `You pick λόγοσ and 2.` The count and the `rejoin` line still work.
+
+### For the owner to decide
+Each was seen. The first three follow from rules in NOTES.md.
+- **`point to dishes` points at the toilet,** since "to" is a beginning of "toilet". Cat had ironing, and ranked dishes and then toilet above it. Hers was the last list in, so `You point at toilet, then dishes.` was followed at once by the swap, and she did the toilet. With the same deal, `point dishes` got her the dishes. `point at dishes` is refused.
+- **A moment's lost connection can cost you your ranking for the week.** Bob was cut off before ranking, ann skipped him at once, and she and cat ranked. He was back within a second, with a random ranking that he couldn't change.
+- **After an outage, the first one back can end the week for everyone.** They skipped the other two and quit, and stand-ins finished the week with nobody listening. The next one back got `no seat is being kept`, within a second of the outage.
+- **A stranger can keep a cut-off housemate from coming back.** A connection that has joined a house never times out, so one address filled the server by joining houses of its own. That took about 700 connections, with a limit of 1,024 files. When a real housemate was cut off, the stranger took the free place, and their `rejoin` got `The server is full.`
+- **In a house of eight, one housemate is never told a flap all week,** since only seven get to be counted first. It happened in all 110 such weeks. This belongs with the open question in NOTES.md.
+- **Half a line and then five minutes of silence cuts off a housemate,** with `You were silent for too long.` NOTES.md only gives that limit before joining. It needs a client that sends a line before it's finished.
+- **You can inherit someone else's used-up allowance.** Ann talked eight times and quit before the week began. Bob's first `say` then got `that's too much at once`.
+- **Some ordinary text is refused:** the names O'Neil and Mary-Jo, and a `say` in Hebrew with a right-to-left mark, which is told that it isn't plain UTF-8 text.

@@ -882,6 +882,52 @@ test "when all give their lists at once, each round is played once" with scenari
   })
 }
 
+// Returns the names round the table. The first has the toilet, the second dishes and the third
+// ironing, and all would rather have them in the order dishes, toilet, ironing.
+fn deal_toilet_dishes_and_ironing() -> List<Text> {
+  move_in("flat", trio)
+  seats = seats_in(send("ann", "start\n"))
+  for name in seats {
+    expect send(name, "rank di to ir bi co la sh va\n").contains("dishes 1, toilet 2, ironing 3")
+  }
+
+  for turn, writing in ["i 4", "d 8", "to 5", "b 1", "c 2", "l 3", "s 6"] {
+    expect send(seats[turn % 3], "write {writing}\n").contains("You write ")
+  }
+
+  for name in seats { _ = send(name, "pick red 1\n") }
+  for name in seats { _ = receive(name) }
+  seats
+}
+
+const leave_it_out =
+  "Sorry, leave out the word to or at, and just name chores. t stands for the toilet.\n"
+
+test "a point with the word to or at is refused, and the others hear nothing" with scenarios {
+  with_server(() => {
+    [ann, bob, cat] = deal_toilet_dishes_and_ironing() else panic("there are three")
+    for line in ["point to dishes", "point at dishes", "point dishes TO", "point to"] {
+      expect send(cat, "{line}\n") == leave_it_out
+    }
+
+    expect receive(ann) == "" and receive(bob) == ""
+    look = send(cat, "look\n")
+    expect look.contains("{ann} has toilet, {bob} has dishes, {cat} has ironing.\n")
+    expect look.contains("\nWaiting for {ann}, {bob}, {cat}.\n")
+  })
+}
+
+test "a point with the word to leaves the earlier list, and t or toi is the toilet" with scenarios {
+  with_server(() => {
+    cat = deal_toilet_dishes_and_ironing()[2]
+    expect send(cat, "point dishes\npoint to dishes\n") == "You point at dishes.\n{leave_it_out}"
+    expect send(cat, "look\n").contains("\nYou point at dishes.\n")
+    for line in ["point t d", "point toi d"] {
+      expect send(cat, "{line}\n") == "You point at toilet, then dishes.\n"
+    }
+  })
+}
+
 test "talk reaches the house, marked as the speaker's" with scenarios {
   with_server(() => {
     move_in("flat", ["ann", "bob"])

@@ -53,6 +53,37 @@ test "point takes one or more chores, set apart as in a ranking" {
   expect help_text.contains("You may give several")
 }
 
+type Letters = Int where 1 <= it <= 9
+
+// What someone may put in a line: the first letters of a chore, or a word of plain English.
+type Token = chore(Chore, Letters) | to | at
+
+fn Token.word(self) -> Text {
+  match self {
+    :chore(chore, letters) => chore.name.first_bytes(letters)
+    :to => "to"
+    :at => "at"
+  }
+}
+
+test "a point is for just the chores that were meant, unless a word may be plain English" (
+  first: Token,
+  rest: List<Token>,
+  has_commas: Bool,
+  has_capitals: Bool,
+) {
+  tokens = [first] + rest
+  words = tokens.map(token => token.word())
+  typed = "point {words.join(if has_commas { "," } else { " " })}"
+  line = if has_capitals { typed.upper_ascii() } else { typed }
+  if words.has("to") or words.has("at") {
+    expect parse(line) fails :point_filler
+  } else {
+    meant = tokens.filter_map(token => if token is :chore(chore, _) { chore } else { none })
+    expect parse(line) == :act(:play(:point(meant)))
+  }
+}
+
 test "a ranking needs each chore once" {
   expect parse(
     each("rank", "rank b c d", "rank b c d i l s t t", "rank b c d i l s t v b")

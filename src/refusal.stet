@@ -28,6 +28,7 @@ pub table Refusal | message: Str {
   pick_usage      | "type pick WORD NUMBER, with a word of letters and a number from 1 to 8."
   try_usage       | "type try WORD NUMBER, with a word of letters and a number from 1 to 8."
   point_usage     | "type point and then one or more chores, best first."
+  point_filler    | "leave out the word to or at, and just name chores. t stands for the toilet."
   rejoin_usage    | "type rejoin HOUSE NAME KEY, as you were told when you joined."
   no_such_seat    | "no seat is being kept for that house, name and key."
   skip_usage      | "type skip NAME, for someone that the game is waiting for."

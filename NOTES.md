@@ -37,7 +37,7 @@
 - A round is played as soon as nobody needs asking, so several may follow at once. While one waits, anyone in play may replace their list, which counts as changing a move.
 - The first round is told under `Everyone points!`, and later ones under `Round 2!` and so on. Each but the day's last ends with who is still in play, in the order of the seats. "No circle closes, so nobody escapes." only comes at the end of a day on which nobody swapped.
 - Those who tie for the lowest total share the win. The house can then take in new people and start again.
-- A word is any run of letters, each one step as it was typed, so ß is one. A number is from 1 to 8. Any beginning of a chore's name stands for it.
+- A word is any run of letters, each one step as it was typed, so ß is one. A number is from 1 to 8. Any beginning of a chore's name stands for it, except that a `point` with the word `to` or `at` anywhere in it is refused, and your earlier list stands. The refusal says to leave the word out, and that `t` stands for the toilet.
 - House and player names have up to 20 letters or digits, and are shown in lower case. Invisible letters are refused, in words too.
 - Nobody can join in the middle of a week. Rejoining ends the seat's old connection, if it's still open.
 - The game never moves for you by itself. Once it's waiting for you, the others may skip you: at once if you're disconnected, or else after two minutes, which start again with each round. Quitting brings in a stand-in at once.

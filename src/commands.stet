@@ -86,6 +86,8 @@ fn parse_move(words: [Str]) -> Move fails Refusal {
     }
     ["write", ..] => fail Refusal.write_usage
     ["pick", ..] => :pick(parse_pick(words[1..]) else fail Refusal.pick_usage)
+    // In "point to dishes", there's no telling whether "to" is the beginning of "toilet".
+    ["point", ..] if words.has("to") or words.has("at") => fail Refusal.point_filler
     ["point", _, ..] => :point(words[1..].map(word => parse_chore(word)))
     ["point"] => fail Refusal.point_usage
     else => fail Refusal.unknown_command

@@ -204,6 +204,59 @@ test "a connected housemate gets two minutes, and can take over again" with scen
   })
 }
 
+const too_soon_to_rank = "Sorry, everyone gets two minutes to rank, even if they're cut off.\n"
+
+test "someone who's cut off before ranking can come back and rank, but is skipped at once later"
+    with scenarios {
+  with_server(() => {
+    rejoins = move_in("flat", trio)
+    seats = seats_in(send("ann", "start\n"))
+    cut_off(["bob"])
+    for name in ["cat", "ann"] { _ = send(name, "rank b c d i l s t v\n") }
+    expect send("ann", "skip bob\n") == too_soon_to_rank
+
+    wait(1m)
+    expect send("bob", rejoins[1]).contains("\n> Rank them")
+    expect send("bob", "rank v t s l i d c b\n").starts_with("Your misery for each chore: vacuum")
+    for turn in 0..7 {
+      _ = send(seats[turn % 3], "write {Chore.all[turn].name} {turn + 1}\n")
+    }
+
+    _ = receive("ann")
+    cut_off(["bob"])
+    expect receive("ann")
+      == "bob has lost their connection. Wait for them to rejoin, or skip them.\n"
+    expect send("ann", "skip bob\n")
+      == "A stand-in plays for bob until they're back.\nbob has picked.\n"
+  })
+}
+
+test "someone who's cut off before ranking can be skipped after two minutes" with scenarios {
+  with_server(() => {
+    move_in("flat", trio)
+    started_at = checkpoint().at
+    _ = send("ann", "start\n")
+    cut_off(["bob"])
+    expect receive("ann")
+      == "bob has lost their connection. Wait for them to rejoin, or skip them once they've had two minutes to rank.\n"
+    for name in ["cat", "ann"] { _ = send(name, "rank b c d i l s t v\n") }
+
+    wait(119s - Duration.from_ms(checkpoint().at - started_at))
+    expect send("ann", "skip bob\n") == too_soon_to_rank
+    wait(121s - Duration.from_ms(checkpoint().at - started_at))
+    expect send("ann", "skip bob\n").contains("bob has ranked the chores.\n\n=== Monday ===")
+  })
+}
+
+test "a stand-in ranks at once for someone who quits" with scenarios {
+  with_server(() => {
+    _ = start_week()
+    _ = send("bob", "quit\n")
+    expect receive("ann")
+      == "bob walks out, and a stand-in takes over.\nbob has ranked the chores.\n"
+  })
+}
+
 test "answering the prompt that you were skipped at takes your seat back" with scenarios {
   with_server(() => {
     _ = start_week()

@@ -179,6 +179,11 @@ pub fn House.act(edit self, client: Int, action: Action, now: MonotonicTime) fai
   // The move that you type is never made for anyone else.
   claim before House.play(house, mover, _, _) { house.members.get(mover)?.client == client }
 
+  // Nothing that anyone does has a stand-in rank for you before your two minutes are up.
+  claim if old @game is some(game) and game.phase is :ranking(_) and now - old @asked_at < 2m {
+    House.hand_to_stand_in never called
+  }
+
   // A try works just during picking. It changes nothing, and only you are sent its answer.
   claim if action is :try_pick(_) {
     succeeds == (old @game is some(game) and game.phase is :picking(_, _))

@@ -56,6 +56,57 @@ test "look and rejoin repeat what your stand-in chose, until the last move is in
   }
 }
 
+type Seat = Int where 0 <= it < 3
+type Doing = cut_off | come_back | quit | rank | skip(Seat) | wait_1m | wait_1ms_short_of_1m
+
+// A week that stand-ins finished may come first, and must leave none of them behind.
+test "unless you quit, nobody ranks for you until you've had two minutes" (
+  has_played: Bool,
+  steps: List<(Seat, Doing)>,
+) {
+  var now = Clock.monotonic()
+  var house = started_house(3, 1, now)
+  if has_played {
+    now += 2m
+    for name in house.names() { house.act(0, :skip(name), now) }
+    house.act(0, :start, now)
+  }
+
+  ranking = Ranking.of(Chore.all) else panic("that's every chore")
+  var since = now, unranked: List<Int> = [0, 1, 2]
+  for (seat, doing) in steps {
+    client = house.client_at(seat)
+    match doing {
+      :wait_1m => now += 1m
+      :wait_1ms_short_of_1m => now += 1m - 1ms
+      :come_back => {
+        if house.is_deserted() { since = now }
+        house.come_back(seat, now)
+      }
+      _ if house.members[seat].client is none => {}
+      :cut_off => house.disconnect(client, now)
+      :quit | :rank => {
+        if doing is :quit {
+          house.quit(client, now)
+        } else {
+          house.act(client, :play(:rank(ranking)), now)
+        }
+
+        unranked.retain(each => each != seat)
+      }
+      :skip(other) => {
+        if now - since >= 2m { unranked.retain(each => each != other) }
+        house.act(client, :skip(house.members[other].name), now) catch _ {}
+      }
+    }
+
+    is_ranking = house.game?.phase is some(:ranking(_))
+    expect is_ranking == not unranked.is_empty()
+    if not is_ranking { return }
+    expect house.awaited_seats() == unranked
+  }
+}
+
 test "the flap that you're told may be your stand-in's, or the eighth that was written for you" (
   size: HouseSize,
   seed: Int,

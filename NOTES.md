@@ -19,6 +19,7 @@
 9. If we're all cut off, and one of us rejoins while the house is kept, the week is exactly as we left it.
 10. If I'm told a flap, and I make that pick and nobody changes theirs, that's the flap that opens for me.
 11. A `try` is never a move. My pick, and who the game is waiting for, stay as they were.
+12. Unless I quit, nobody ranks for me before I've had my two minutes.
 
 ## Other rules
 - A week is seven days of play in one sitting, and not seven real days.
@@ -40,7 +41,7 @@
 - A word is any run of letters, each one step as it was typed, so ß is one. A number is from 1 to 8. Any beginning of a chore's name stands for it, except that a `point` with the word `to` or `at` anywhere in it is refused, and your earlier list stands. The refusal says to leave the word out, and that `t` stands for the toilet.
 - House and player names have up to 20 letters or digits, and are shown in lower case. Invisible letters are refused, in words too.
 - Nobody can join in the middle of a week. Rejoining ends the seat's old connection, if it's still open.
-- The game never moves for you by itself. Once it's waiting for you, the others may skip you: at once if you're disconnected, or else after two minutes, which start again with each round. Quitting brings in a stand-in at once.
+- The game never moves for you by itself. Once it's waiting for you, the others may skip you after two minutes, which start again with each round. If you're disconnected they may skip you at once, but only once everyone has ranked. While your ranking is awaited, the refusal of a skip and the news that you're cut off both say that you get two minutes. Quitting brings in a stand-in at once.
 - A stand-in ranks at random if you hadn't ranked, writes a random free chore under the first free flap, picks a random number, and points at your best chore in play once your own list has run out. It stops when you rejoin or type any line, even one that's refused.
 - Between weeks, losing your connection moves you out. An empty house with no week under way is forgotten at once, even if its stand-ins have only just finished the week.
 - A house in the middle of a week is kept for ten minutes after its last connection ends, and nothing moves in it. The ten minutes start afresh each time that it empties, and neither a refused `join` nor a wrong key adds to them. Then it's forgotten, and its name is free.

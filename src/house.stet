@@ -9,7 +9,7 @@ import ./refusal { Refusal }
 import ./stand_in
 import ./teller { Pick }
 
-const time_to_move = 2m     // After this, the others may skip a housemate who is still connected.
+const time_to_move = 2m     // After this, the others may skip anyone who is awaited.
 const time_to_return = 10m  // An empty house keeps its week for this long.
 
 // How often one seat may interrupt the others. Each time sends them about 1 KB at most, so seven
@@ -125,9 +125,9 @@ pub fn House.disconnect(edit self, client: Int, now: MonotonicTime) {
   if @game is none { return @move_out(seat) }
   @members[seat].client = none
   @left_at = now
-  @tell_everyone(
-    "{@members[seat].name} has lost their connection. Wait for them to rejoin, or skip them."
-  )
+  name = @members[seat].name
+  when = if @is_yet_to_rank(seat) { " once they've had two minutes to rank" } else { "" }
+  @tell_everyone("{name} has lost their connection. Wait for them to rejoin, or skip them{when}.")
 }
 
 pub fn House.quit(edit self, client: Int, now: MonotonicTime) {
@@ -221,7 +221,7 @@ fn House.start(edit self, seat: Int, now: MonotonicTime) fails Refusal {
 }
 
 fn House.skip(edit self, name: Str, now: MonotonicTime) fails Refusal {
-  // Only someone who is awaited can be skipped: at once if they're cut off, or after two minutes.
+  // Only someone who is awaited can be skipped, and only after two minutes unless they're cut off.
   claim before House.hand_to_stand_in(_, skipped, _) {
     (old self).awaited_seats().has(skipped)
       and (old @members)[skipped].name == name
@@ -230,7 +230,12 @@ fn House.skip(edit self, name: Str, now: MonotonicTime) fails Refusal {
 
   seat =
     @awaited_seats().first_where(each => @members[each].name == name) else fail Refusal.skip_usage
-  if @members[seat].client is not none and now - @asked_at < time_to_move { fail Refusal.too_soon }
+  if now - @asked_at < time_to_move {
+    // A ranking lasts all week, so a moment's lost connection mustn't cost you yours.
+    if @is_yet_to_rank(seat) { fail Refusal.still_ranking }
+    if @members[seat].client is not none { fail Refusal.too_soon }
+  }
+
   @tell_everyone("A stand-in plays for {name} until they're back.")
   @tell(seat, "Type look to take over again.")
   @hand_to_stand_in(seat, now)
@@ -297,6 +302,10 @@ fn House.prompt_awaited(edit self, now: MonotonicTime) {
 fn House.awaited_seats(self) -> List<Int> {
   game = @game else return []
   game.awaited_seats()
+}
+
+fn House.is_yet_to_rank(self, seat: Int) -> Bool {
+  @game is some(game) and game.phase is :ranking(_) and game.is_waiting_for(seat)
 }
 
 fn House.lobby(self) -> Text {

@@ -258,6 +258,7 @@ fn Twins.play(edit self, seat: Int, moves: [Move]) {
 
 // The seat is cut off and skipped, and comes back once its stand-in has moved.
 fn Twins.step_out(edit self, seat: Int) {
+  if @game(0).phase is :ranking(_) { @now += 2m }
   for edit house in @houses {
     house.disconnect(house.client_at(seat), @now)
     house.act(house.client_at(@watcher), :skip(house.members[seat].name), @now)
@@ -498,7 +499,10 @@ test "one housemate can finish the week, whenever the others wander off" (
     move = stand_in.choose_move(game, seat, edit rng)
     client = house.client_at(seat)
     if away.has(client) {
-      if house.members[seat].client is not none {
+      if game.phase is :ranking(_) {
+        expect house.act(0, :skip("{client}"), house.asked_at + 119s) fails :still_ranking
+        now += 2m
+      } else if house.members[seat].client is not none {
         expect house.act(0, :skip("{client}"), house.asked_at + 119s) fails :too_soon
         now += 2m
       }

@@ -179,6 +179,7 @@ test "one housemate can finish a week that the others have left" with scenarios 
     _ = start_week()
     expect send("bob", "quit\n") == "Goodbye.\n"
     close("cat")
+    wait(2m)
     expect send("ann", "skip cat\n").contains("A stand-in plays for cat")
 
     heard = play_on(["ann"])[0]
@@ -390,13 +391,14 @@ test "only the first to come back to an empty house restarts the two minutes" wi
     cut_off(trio + ["dan"])
     wait(9m)
     _ = send("ann", rejoins[0])
-    expect send("ann", "skip dan\n").contains("A stand-in plays for dan")
+    expect send("ann", "skip dan\n") == too_soon_to_rank
 
     wait(110s)
     _ = send("bob", rejoins[1])
     expect send("ann", "skip bob\n").contains("gets two minutes")
     wait(10s)
     expect send("ann", "skip bob\n").contains("A stand-in plays for bob")
+    expect send("ann", "skip dan\n").contains("A stand-in plays for dan")
   })
 }
 

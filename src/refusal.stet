@@ -33,5 +33,6 @@ pub table Refusal | message: Str {
   no_such_seat    | "no seat is being kept for that house, name and key."
   skip_usage      | "type skip NAME, for someone that the game is waiting for."
   too_soon        | "a housemate who is still connected gets two minutes to move."
+  still_ranking   | "everyone gets two minutes to rank, even if they're cut off."
   too_fast        | "that's too much at once. Wait a second, and type it again."
 }

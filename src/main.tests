@@ -1004,6 +1004,30 @@ test "a housemate's typo is forgiven, but a stranger's closes the connection" wi
   })
 }
 
+const not_a_command = "Sorry, that isn't a command. Type help to see them.\n"
+const connect_again = "Connect again, and begin with join or rejoin.\n"
+
+test "a newcomer may mistype twice, and then move in" with scenarios {
+  with_server(() => {
+    _ = receive("ann")
+    for line in ["hello", "jion flat ann"] { expect send("ann", "{line}\n") == not_a_command }
+    expect send("ann", "join flat ann\n").contains("ann moves into flat.")
+    expect send("ann", "hlep\n".repeat(3)) == not_a_command.repeat(3)
+  })
+}
+
+test "a newcomer's third line that isn't a command ends the connection" with scenarios {
+  with_server(() => {
+    _ = receive("bob")
+    expect send("bob", "hello\n") == not_a_command
+    expect send("bob", "help\n").starts_with("Commands:")
+    expect send("bob", "hi\n") == not_a_command
+    reply = write_bytes("bob", "hey\n", 1s)
+    expect reply.bytes().utf8_lossy() == "Sorry, that isn't a command.\n{connect_again}"
+    expect reply.is_closed()
+  })
+}
+
 test "a line that's too long costs a housemate that line, and a stranger the connection"
     with scenarios {
   with_server(() => {

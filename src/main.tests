@@ -1028,6 +1028,41 @@ test "a newcomer's third line that isn't a command ends the connection" with sce
   })
 }
 
+// What a newcomer may send without getting into a house.
+table Knock   | line: Str           | is_typo: Bool | is_last: Bool {
+  hello       | "hello"             | true          | false
+  misspelled  | "jion flat ann"     | true          | false
+  empty_say   | "say"               | true          | false
+  blank       | ""                  | false         | false
+  help        | "help"              | false         | false
+  look        | "look"              | false         | false
+  half_a_join | "join flat"         | false         | false
+  taken_name  | "join flat ann"     | false         | false
+  wrong_key   | "rejoin flat ann 0" | false         | true
+  unprintable | "\u{1b}[A"          | false         | true
+}
+
+test "a newcomer is only thrown out when it's due, and is then told just to connect again" (
+  knocks: List<Knock>,
+) with scenarios {
+  with_server(() => {
+    move_in("flat", ["ann"])
+    _ = receive("new")
+    for i, knock in knocks {
+      reply = write_bytes("new", "{knock.line}\n", 1s)
+      text = reply.bytes().utf8_lossy()
+      is_last = knock.is_last or knocks[..i + 1].count(each => each.is_typo) == 3
+      expect reply.is_closed() == is_last and text.ends_with(connect_again) == is_last
+      if is_last {
+        expect not text.contains("help") and not text.contains("Type")
+        return
+      }
+
+      expect (text == not_a_command) == knock.is_typo
+    }
+  })
+}
+
 test "a line that's too long costs a housemate that line, and a stranger the connection"
     with scenarios {
   with_server(() => {

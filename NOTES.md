@@ -49,6 +49,7 @@
 - When the first housemate comes back to an empty house, the two minutes before a skip start again.
 - During pointing, `look` and `rejoin` show what everyone was dealt on one line, in the order of the seats. From round 2, they add a line for who is settled and one for who is still in play. During picking, they show the teller, as in your prompt, and the counting order. Both hold whether or not you've moved.
 - Until the last one is in, `look` and `rejoin` also repeat the last ranking or pick that you or your stand-in made, in the words that confirmed it. A pick is followed by its line of steps, worked out afresh. They repeat your list in every round, without the chores that have left play, unless that leaves none or you're settled. Unless you're being asked, none of their lines begins with `>`.
-- A line may have 1,024 bytes of UTF-8, with no control characters but tabs. A housemate's bad line is just refused. Before joining, a line that isn't a command, a wrong key or five minutes of silence ends the connection.
+- A line may have 1,024 bytes of UTF-8, with no control characters but tabs. A housemate's bad line is just refused. Before joining, such a line, a wrong key or five minutes of silence ends the connection.
+- Before joining, a connection's first two lines that aren't commands are just refused. The third ends it, and says to connect again, with no word of `help`. Commands in between don't reset the count.
 - Each seat may interrupt the house eight times at once, and then once a second, by talking, changing a move, joining or rejoining. Any more is refused. `look`, `try`, `start`, `skip` and a move that the game is waiting for never count.
 - A client that falls 64 KB behind, or stops reading for a minute, is disconnected. One piece of news that's over 64 KB by itself isn't counted, since stand-ins can play a whole week at once.

@@ -993,12 +993,12 @@ test "talk reaches the house, marked as the speaker's" with scenarios {
   })
 }
 
-test "a housemate's typo is forgiven, but a stranger's closes the connection" with scenarios {
+test "a housemate's typo is forgiven, but a stranger's third closes the connection" with scenarios {
   with_server(() => {
     move_in("flat", ["ann"])
     expect send("ann", "hlep\nhelp\n").contains("Commands:")
 
-    reply = write_bytes("stranger", "EHLO example\njoin flat bob\n", 1s)
+    reply = write_bytes("stranger", "EHLO example\nMAIL FROM:<>\nDATA\njoin flat bob\n", 1s)
     expect reply.bytes().ends_with("begin with join or rejoin.\n") and reply.is_closed()
     expect receive("ann") == ""
   })

@@ -8,6 +8,7 @@ import ./refusal { Refusal }
 import ./state { max_outbox_size, output_for, Shared, State }
 
 const max_line_size = 1024
+const max_typos = 2  // Before joining, one more line that isn't a command ends the connection.
 
 const greeting = """
   Welcome to The Chore Fortune Teller.
@@ -33,6 +34,7 @@ fn disconnect(client: Int) {
 pub fn handle_connection(edit connection: listener.Connection) {
   session = Session { client: shared_state.change(Shared, (state, _) => state.connect()) }
   connection.send("{greeting}\n")
+  var typos = 0
   loop {
     outbox = shared_state.change(Shared, (state, _) => state.take_outbox(session.client))
     connection.send(outbox.text)
@@ -54,7 +56,10 @@ pub fn handle_connection(edit connection: listener.Connection) {
       shared_state.change(Shared, (state, tx) => {
         run_command(edit state, edit tx, session.client, commands.parse(typed))
       }) catch refusal {
-        refuse(session.client, refusal, is_housemate)
+        is_typo = not is_housemate and refusal is :unknown_command
+        if is_typo { typos += 1 }
+        reason = if is_typo and typos > max_typos { Refusal.too_many_typos } else { refusal }
+        refuse(session.client, reason, is_housemate)
       }
     }
   }
@@ -69,9 +74,9 @@ fn next_line(edit connection: listener.Connection, client: Int) -> List<u8>? {
   )
 }
 
-// A housemate may mistype, but a stranger may be speaking some other protocol, or guessing keys.
+// Anyone may mistype, but a stranger may be speaking some other protocol, or guessing keys.
 fn refuse(client: Int, refusal: Refusal, is_housemate: Bool) {
-  is_last = not is_housemate and refusal is :unknown_command | :unprintable | :no_such_seat
+  is_last = not is_housemate and refusal is :too_many_typos | :unprintable | :no_such_seat
   shared_state.change(Shared, (state, tx) => {
     // The refusal undid all that run_command did, but the client was still heard from.
     state.hear_from(edit tx, client)

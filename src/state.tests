@@ -138,6 +138,40 @@ test "a skipped housemate hears all of a week that stand-ins finish at once" {
   expect outbox.text.contains("The week's misery")
 }
 
+// Eight start a week, and the first is skipped after two minutes. Returns their clients.
+fn State.skip_first_of_eight(edit self, names: [Text]) -> List<Int> fails Refusal {
+  var tx = Tx.for_test()
+  clients = names.map(_ => @connect())
+  for i, client in clients { @join(edit tx, client, "flat", names[i]) }
+  @act(edit tx, clients[0], :start)
+  _ = tasks.sleep(2m)
+  @act(edit tx, clients[1], :skip(names[0]))
+  clients
+}
+
+fn State.expect_whole_week(edit self, listener: Int, name: Str, heard_before: Str) fails Refusal {
+  outbox = @take_outbox(listener)
+  expect not outbox.is_last
+  heard = "{heard_before}{outbox.text}"
+  expect heard.count("\nToday ") == 7 and heard.count("=== The week's misery ===") == 1
+
+  @attempt(listener, "", "", :look)
+  expect @take_outbox(listener).text.contains("Housemates: {name}.\nWaiting for 2 more.\n")
+}
+
+// With these names, a week's news is sometimes just under the limit on an outbox.
+test "in 300 houses, a listener hears the whole week when seven quit at the same moment" {
+  set_time_limit(120s)
+  names = "一丁丂七丄丅丆万".char_list().map(letter => "{letter}".repeat(20))
+  for _ in 0..300 {
+    var state = State {}, tx = Tx.for_test()
+    clients = state.skip_first_of_eight(names)
+    heard = state.take_outbox(clients[0]).text
+    for client in clients[1..] { state.quit(edit tx, client) }
+    state.expect_whole_week(clients[0], names[0], heard)
+  }
+}
+
 test "every seat gets a key of its own, and every house its own draw for seats" {
   var state = State {}, tx = Tx.for_test(), keys = Set<Text>(), tables = Set<Text>()
   for house in 0..100 {

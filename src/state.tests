@@ -1,4 +1,7 @@
+import ./chores { Chore, Ranking }
 import ./commands
+import ./game { Move }
+import ./teller { Pick, Writing }
 
 type Person = Int where 0 <= it < 5
 type Deed = join | rejoin | quit | drop | start | look | skip(Person) | sleep | guess(Int) | say
@@ -170,6 +173,63 @@ test "in 300 houses, a listener hears the whole week when seven quit at the same
     for client in clients[1..] { state.quit(edit tx, client) }
     state.expect_whole_week(clients[0], names[0], heard)
   }
+}
+
+// Makes the first move that's accepted, if the game is waiting for this client. All rank alike,
+// which makes the most rounds.
+fn State.move_if_awaited(edit self, client: Int, word: Str) {
+  var tx = Tx.for_test(), moves: List<Move> = [:pick(Pick { word, number: 1 })]
+  if @houses.at("flat").is_interruption(client, :play(moves[0])) { return }
+  moves.push(:rank(Ranking.of(Chore.all) else panic("that's every chore")))
+  for chore in Chore.all {
+    moves.push(:point([chore]))
+    for flap in 1..=8 { moves.push(:write(Writing { flap, chore })) }
+  }
+
+  for move in moves {
+    @act(edit tx, client, :play(move)) catch _ { continue }
+    return
+  }
+
+  panic("no move was accepted")
+}
+
+type NameLength = Int where 1 <= it <= 20
+type WordLength = Int where 1 <= it <= 1016
+type Turns = Int where 0 <= it <= 80
+type Remarks = Int where 0 <= it <= 8
+
+// The listener reads everything for a while. Then, before the server can send any more, each of the
+// seven moves, talks and quits.
+test "a listener who keeps up hears all of any week that stand-ins finish" (
+  name_length: NameLength,
+  word_length: WordLength,
+  turns: Turns,
+  remarks: Remarks,
+) {
+  set_time_limit(120s)
+  var state = State {}, tx = Tx.for_test(), heard = ""
+  names = List.filled_by(8, i => "\u{20000}".repeat(name_length - 1) + "{i}")
+  clients = state.skip_first_of_eight(names)
+  word = "w".repeat(word_length)
+  for _ in 0..turns {
+    for client in clients[1..] { state.move_if_awaited(client, word) }
+    news = clients.map(client => state.take_outbox(client).text)
+    heard.add(news[0])
+  }
+
+  for client in clients[1..] {
+    state.move_if_awaited(client, word)
+
+    // Once the week is over, each takes over the seat and the allowance of the last to quit.
+    for _ in 0..remarks {
+      state.attempt(client, "", "", :say) catch :too_fast { break }
+    }
+
+    state.quit(edit tx, client)
+  }
+
+  state.expect_whole_week(clients[0], names[0], heard)
 }
 
 test "every seat gets a key of its own, and every house its own draw for seats" {

@@ -20,6 +20,7 @@
 10. If I'm told a flap, and I make that pick and nobody changes theirs, that's the flap that opens for me.
 11. A `try` is never a move. My pick, and who the game is waiting for, stay as they were.
 12. Unless I quit, nobody ranks for me before I've had my two minutes.
+13. If I'm keeping up, I hear all of a week that stand-ins finish.
 
 ## Other rules
 - A week is seven days of play in one sitting, and not seven real days.
@@ -52,4 +53,4 @@
 - A line may have 1,024 bytes of UTF-8, with no control characters but tabs. A housemate's bad line is just refused. Before joining, such a line, a wrong key or five minutes of silence ends the connection.
 - Before joining, a connection's first two lines that aren't commands are just refused. The third ends it, and says to connect again, with no word of `help`. Commands in between don't reset the count.
 - Each seat may interrupt the house eight times at once, and then once a second, by talking, changing a move, joining or rejoining. Any more is refused. `look`, `try`, `start`, `skip` and a move that the game is waiting for never count.
-- A client that falls 64 KB behind, or stops reading for a minute, is disconnected. One piece of news that's over 64 KB by itself isn't counted, since stand-ins can play a whole week at once.
+- A client that falls 64 KB behind, or stops reading for a minute, is disconnected. News of the moves that the game was waiting for, and of what came of them, isn't counted, since stand-ins can play a whole week at once. That only goes for one week's at a time.

@@ -16,8 +16,9 @@ const time_to_return = 10m  // An empty house keeps its week for this long.
 // seats at once can't fill the eighth's outbox.
 const interruption_limit = BucketLimit { n: 1, per: 1s, burst: 8 }
 
-// A line or several for one connection.
-pub data Notice { client: Int, text: Text }
+// A line or several for one connection. News of a move that the game was waiting for has the number
+// of its `week`. A week only has so much of that, whereas anything else might be repeated.
+pub data Notice { client: Int, text: Text, week: Int? = none }
 
 // A member with no client has lost their connection in the middle of a week. The key lets them
 // back in.
@@ -29,6 +30,7 @@ pub type House {
   rng: random.Rng,
   members: List<Member> = [],
   game: Game? = none,
+  weeks_started: Int = 0,
   asked_at: MonotonicTime,  // when the two minutes to move last began
   left_at: MonotonicTime,   // when a connection last left a week that was under way
   // Each seat has one, whoever is in it, so a new connection gains nothing.
@@ -216,6 +218,7 @@ fn House.start(edit self, seat: Int, now: MonotonicTime) fails Refusal {
   // Seven days don't share the turns out evenly, so the seats are drawn by lot.
   @rng.shuffle(edit @members)
   @game = Game(size)
+  @weeks_started += 1
   @tell_everyone("{starter} starts the week. Round the table: {@names().join(", ")}.")
   @prompt_awaited(now)
 }
@@ -262,10 +265,11 @@ fn House.play(edit self, seat: Int, move: Move, now: MonotonicTime) fails Refusa
 // Returns true if the turn or the phase has changed, so that there's a new move to ask for.
 fn House.make_move(edit self, seat: Int, move: Move) -> Bool fails Refusal {
   edit game = @game else fail Refusal.not_started
+  week = if game.is_waiting_for(seat) { some(@weeks_started) } else { none }
   events = game.play(seat, move)
   is_over = game.phase is :over
   for listener in 0..@members.size {
-    @tell(listener, events.map(event => @view(listener).describe(event)).join("\n"))
+    @tell(listener, events.map(event => @view(listener).describe(event)).join("\n"), week)
   }
 
   if is_over { @end_week() }
@@ -356,8 +360,8 @@ fn House.seat_of(self, client: Int) -> Int {
   @members.find_where(member => member.client == client) else panic("the client is a member")
 }
 
-fn House.tell(edit self, seat: Int, text: Str) {
-  if @members[seat].client is some(client) { @notices.push(Notice { client, text }) }
+fn House.tell(edit self, seat: Int, text: Str, week: Int? = none) {
+  if @members[seat].client is some(client) { @notices.push(Notice { client, text, week }) }
 }
 
 fn House.tell_everyone(edit self, text: Str) {

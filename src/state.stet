@@ -13,9 +13,31 @@ const output_added = tasks.Notify.new()
 
 pub shared port Shared = SharedState<State>
 
-// If `is_last` is set, the connection ends once the text has been sent. `uncounted` is the size of
-// a piece of that text that doesn't count toward the limit.
-pub data Outbox { text: Text = "", is_last: Bool = false, uncounted: Int = 0 }
+pub data Outbox {
+  text: Text = "",
+  is_last: Bool = false,  // If this is set, the connection ends once the text has been sent.
+  week: Int? = none,      // the first week whose moves the text tells of
+  counted: Int = 0,       // the size of the text, without that week's moves
+}
+
+// Stand-ins can play a whole week at once, which no client could keep up with. So one week's moves
+// don't count toward the limit. A second week's do, or a slow client's outbox could grow for ever.
+fn Outbox.add(edit self, text: Str, week: Int?) {
+  // However long that week's news is, it's all kept, and leaves as much room as there was.
+  claim if not old @is_last and week is not none and (old @week is none or old @week == week) {
+    not @is_last and @text == old @text + text + "\n" and @counted == old @counted
+  }
+
+  if @is_last { return }
+  @week = @week else week
+  if week is none or week != @week {
+    @is_last = @counted + text.size > max_outbox_size
+    @counted += text.size + 1
+  }
+
+  @text.add(if @is_last { "You fell too far behind." } else { text })
+  @text.add("\n")
+}
 
 data Client { house: Text? = none, outbox: Outbox = Outbox {} }
 
@@ -136,14 +158,8 @@ pub fn State.take_outbox(edit self, client: Int) -> Outbox {
   replace(edit @clients.at_to_edit(client).outbox, Outbox {})
 }
 
-pub fn State.tell(edit self, edit tx: Tx, client: Int, text: Str) {
-  edit outbox = @clients.at_to_edit(client).outbox
-  if outbox.is_last { return }
-
-  // Stand-ins can play a whole week in one change, which no client could have kept up with.
-  if text.size > max_outbox_size and outbox.uncounted == 0 { outbox.uncounted = text.size }
-  outbox.is_last = outbox.text.size + text.size - outbox.uncounted > max_outbox_size
-  outbox.text.add(if outbox.is_last { "You fell too far behind.\n" } else { "{text}\n" })
+pub fn State.tell(edit self, edit tx: Tx, client: Int, text: Str, week: Int? = none) {
+  @clients.at_to_edit(client).outbox.add(text, week)
   tx.wake_all(output_for(client))
 }
 
@@ -154,8 +170,7 @@ pub fn State.dismiss(edit self, edit tx: Tx, client: Int, text: Str) {
 }
 
 fn State.deliver(edit self, edit tx: Tx, house_name: Str) {
-  notices = @houses.at_to_edit(house_name).take_notices()
-  for client, own in notices.group_by(notice => notice.client) {
-    @tell(edit tx, client, own.map(notice => notice.text[..]).join("\n"))
+  for notice in @houses.at_to_edit(house_name).take_notices() {
+    @tell(edit tx, notice.client, notice.text, notice.week)
   }
 }

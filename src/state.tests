@@ -377,11 +377,35 @@ test "a client that stops reading is cut off, and its outbox stops growing" {
   expect outbox.text.size < max_outbox_size + 100
 }
 
-test "one piece of news that's over the limit by itself isn't counted, but a second is" {
+test "one week's moves aren't counted, but a second week's are, like any other news" {
   var state = State {}, tx = Tx.for_test()
   client = state.connect()
-  state.tell(edit tx, client, "x".repeat(100_000))
+  for _ in 0..3 { state.tell(edit tx, client, "x".repeat(50_000), week: 1) }
+  week: Int? = each(none, some(2))
   (count, size, is_last) = each((65, 1000, false), (66, 1000, true), (1, 100_000, true))
-  for _ in 0..count { state.tell(edit tx, client, "x".repeat(size)) }
+  for _ in 0..count { state.tell(edit tx, client, "x".repeat(size), week) }
   expect state.take_outbox(client).is_last == is_last
+}
+
+test "a client that stops reading is cut off by changed moves, or by a second week" {
+  var state = State {}, tx = Tx.for_test()
+  names = List.filled_by(8, i => "\u{20000}".repeat(19) + "{i}")
+  clients = state.skip_first_of_eight(names)
+  if each(true, false) {
+    for _ in 0..1000 {
+      _ = tasks.sleep(1s)
+      state.attempt(clients[1], "", "", :guess(0))
+    }
+  } else {
+    for client in clients[1..] { state.quit(edit tx, client) }
+    expect not state.clients.at(clients[0]).outbox.is_last
+    others = names[1..].map(_ => state.connect())
+    for i, client in others { state.join(edit tx, client, "flat", names[i + 1]) }
+    state.act(edit tx, others[0], :start)
+    _ = tasks.sleep(2m)
+    state.act(edit tx, others[0], :skip(names[0]))
+    for client in others { state.quit(edit tx, client) }
+  }
+
+  expect state.take_outbox(clients[0]).text.ends_with("\nYou fell too far behind.\n")
 }

@@ -983,6 +983,31 @@ test "a point with the word to leaves the earlier list, and t or toi is the toil
   })
 }
 
+test "Greek names are spelled with their final sigma, and match however it's typed" with scenarios {
+  with_server(() => {
+    welcome = send("nikos", "join οδός ΝΊΚΟΣ\n")
+    expect welcome.contains("\nνίκος moves into οδός. ")
+    expect send("sofia", "join οδός σοφία\n").contains("\nσοφία moves into οδός. ")
+    expect send("ann", "join οδός νίκοσ\n").ends_with("someone in that house has that name.\n")
+    expect send("ann", "join ΟΔΌΣ ann\nstart\n").contains("ann starts the week.")
+
+    cut_off(["nikos"])
+    expect rejoin_line(welcome).starts_with("rejoin οδός νίκος ")
+    expect send("nikos", rejoin_line(welcome)).contains("\nνίκος is back.\n")
+    wait(2m)
+    expect send("ann", "skip Νίκος\n").contains("A stand-in plays for νίκος until")
+  })
+}
+
+test "a Greek word is spelled with its final sigma, which is one step" with scenarios {
+  with_server(() => {
+    flat = Flat.at_picking()
+    expect flat.ask("ann", "pick λόγος 2") == "You pick λόγος and 2.\nThat's 7 {from_wherever}"
+    for name in quartet[1..] { flat.ask(name, "pick red 1") }
+    expect flat.news("ann").contains(": Λ-Ό-Γ-Ο-Σ and 2 more opens flap ")
+  })
+}
+
 test "talk reaches the house, marked as the speaker's" with scenarios {
   with_server(() => {
     move_in("flat", ["ann", "bob"])

@@ -13,6 +13,38 @@ test "a name is the same in capitals" {
   expect parse("join flat İPEK") == parse("join flat ipek")
 }
 
+table Glyph        | typed: Str | shown: Str {
+  capital_sigma    | "Σ"        | "σ"
+  sigma            | "σ"        | "σ"
+  final_sigma      | "ς"        | "σ"
+  alpha            | "Ά"        | "ά"
+  alpha_and_accent | "α\u{301}" | "ά"
+  latin            | "N"        | "n"
+  caseless         | "一"       | "一"
+  digit            | "2"        | "2"
+}
+
+// So spellings that differ only in case, or in which sigma they have, are one name.
+test "however a sigma is typed, it's final just where it ends a run of two or more letters" (
+  first: Glyph,
+  rest: List<Glyph>,
+) {
+  glyphs = [first] + rest
+  typed = glyphs.map(glyph => glyph.typed).join("")
+  runs = glyphs.map(glyph => glyph.shown).join("").split('2').map(run => {
+    if run.strip_suffix("σ") is some(stem) and stem != "" { "{stem}ς" } else { Text(run) }
+  })
+
+  shown = runs.join("2")
+  if not glyphs.has(:digit) {
+    expect parse("pick {typed},1") == :act(:play(:pick(Pick { word: shown, number: 1 })))
+  }
+
+  expect parse("skip {typed}") == :act(:skip(shown))
+  expect parse("rejoin {typed} {typed} key") == :rejoin(shown, shown, "key")
+  if glyphs.size <= 20 { expect parse("join {typed} {typed}") == :join(shown, shown) }
+}
+
 test "a name is one short word" {
   expect parse("join flat {"a".repeat(20)}") is :join(_, _)
   name = each("", "ann lee", "ann:", "a".repeat(21))

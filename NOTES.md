@@ -41,6 +41,7 @@
 - Those who tie for the lowest total share the win. The house can then take in new people and start again.
 - A word is any run of letters, each one step as it was typed, so ß is one. A number is from 1 to 8. Any beginning of a chore's name stands for it, except that a `point` with the word `to` or `at` anywhere in it is refused, and your earlier list stands. The refusal says to leave the word out, and that `t` stands for the toilet.
 - House and player names have up to 20 letters or digits, and are shown in lower case. Invisible letters are refused, in words too.
+- In a name or a word that's shown in lower case, a sigma is ς if a letter comes just before it and none just after, and otherwise σ, however it was typed. So `ΝΊΚΟΣ2` is `νίκος2`, and names that differ only in which sigma they have are the same name.
 - Nobody can join in the middle of a week. Rejoining ends the seat's old connection, if it's still open.
 - The game never moves for you by itself. Once it's waiting for you, the others may skip you after two minutes, which start again with each round. If you're disconnected they may skip you at once, but only once everyone has ranked. While your ranking is awaited, the refusal of a skip and the news that you're cut off both say that you get two minutes. Quitting brings in a stand-in at once.
 - A stand-in ranks at random if you hadn't ranked, writes a random free chore under the first free flap, picks a random number, and points at your best chore in play once your own list has run out. It stops when you rejoin or type any line, even one that's refused.

@@ -63,9 +63,25 @@ pub fn parse(line: [u8]) -> Command fails Refusal {
 }
 
 // Each letter has to stay one letter, since it's a step of a count. unicode.name_key would turn ß
-// into ss. Lowering takes İ to i, and folding takes ς to σ.
+// into ss. Lowering takes İ to i, and folding takes ς to σ, so that all sigmas match.
 fn without_case(text: Str) -> Text {
-  unicode.nfc(unicode.fold_simple(unicode.lower_simple(unicode.nfc(text))))
+  with_final_sigmas(unicode.nfc(unicode.fold_simple(unicode.lower_simple(unicode.nfc(text)))))
+}
+
+// Greek writes σ as ς at the end of a word. unicode.lower only does that for a capital.
+fn with_final_sigmas(folded: Str) -> Text {
+  chars = folded.char_list()
+  var spelled = ""
+  for i, c in chars {
+    is_final = c == 'σ' and is_letter_at(chars, i - 1) and not is_letter_at(chars, i + 1)
+    spelled.push_char(if is_final { 'ς' } else { c })
+  }
+
+  spelled
+}
+
+fn is_letter_at(chars: [Char], at: Int) -> Bool {
+  chars.get(at) is some(c) and unicode.is_letter(c)
 }
 
 fn parse_move_or_try(words: [Str]) -> Action fails Refusal {

@@ -1,7 +1,7 @@
 # Notes
 
 ## Open questions
-- Should a housemate be told their flap once everyone who's counted before them has picked? The ticket asks for "the flap that would open for me with the picks as they stand", but that flap gives away where the earlier counts end, which rule 6 keeps secret until the deal. With `try`, the second to be counted could read off the first one's flap, and every change of it, unseen. So rule 6 stands: only the first to be counted is told a flap, and the rest always get `from wherever the count before yours ends`. Telling them more would mean loosening rule 6.
+None.
 
 ## What must always hold
 1. Every chore dealt has exactly one owner, at the deal and after every round of pointing.

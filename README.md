@@ -23,7 +23,7 @@ Then, on each of seven days:
 | `write cooking 3` | Hide a chore under a flap, on your turn. The others see which flap, but not which chore. |
 | `pick blue 2` | Secretly choose your count: a step round the closed flaps for each letter, and then that many more. |
 | `try blue 2` | See where a count would land, without picking it. Only you see the answer. |
-| `point dishes bins` | Secretly ask for a chore that you'd rather have, or keep your own. You may give several, best first. Everyone in a closed circle gets what they pointed at. |
+| `point dishes bins` | Secretly ask for a chore that you'd rather have, or keep your own. You may give several, best first. Leave out `to` and `at`, which are refused. Everyone in a closed circle gets what they pointed at. |
 
 Each count goes on from where the last one ended. So the first to be counted can aim exactly, and the rest have to guess where those before them will land. That's the rigging: you know what you wrote, and you can see who wrote everything else.
 
@@ -38,7 +38,7 @@ The server counts for you after a `pick` or a `try`, and when `look` repeats you
 
 Pointing goes in rounds. If you were in a closed circle or kept your own chore, you're settled for the day. The rest, and their chores, are still in play, and go again while there are two or more. In each round you point at the first chore on your list that's still in play, and you're only asked again if there's none. So a longer list saves waiting. You can replace it whenever a round is waiting for someone.
 
-The lowest total misery on Sunday night wins. At any time you can `say` something to strike a deal, `look` at where things stand, get `help` or `quit`. If someone wanders off, `skip bob` has a stand-in play for them until they type something.
+The lowest total misery on Sunday night wins. At any time you can `say` something to strike a deal, `look` at where things stand, get `help` or `quit`. If someone wanders off, `skip bob` has a stand-in play for them until they type something. They get two minutes to move first, unless they're cut off and everyone has ranked.
 
 If you're cut off during a week, connect again and paste the `rejoin` line that you were given. That works even if you were all cut off together. Like `look`, it shows what you need for your move, such as the teller, who was dealt what or who is still in play, and any move of yours that you may still change.
 
@@ -49,6 +49,11 @@ If you're cut off during a week, connect again and paste the `rejoin` line that 
 - The connection isn't encrypted, and a house has no password. Between weeks, anyone who can reach the server and knows your house's name can join, fill the house or start the week, and can't be put out.
 - Names and words with separate marks are refused, which rules out most Hindi and Thai ones, such as राम.
 - Names that look alike are allowed, so "ann" with a Cyrillic а can join and talk beside ann.
+- In a house of eight, one housemate is never counted first.
+- Strangers can fill the server, or push out its empty houses.
+- The first one back from an outage can skip the rest and end the week.
+- Someone who's cut off when the week ends isn't sent the standings.
+- Leaving a line half sent for five minutes ends the connection.
 
 ## What's secret
 The others see each time that you move. Beyond that, they're only shown this:
@@ -85,21 +90,26 @@ Seats (src/house.stet):
 - Rejoining takes a seat only with that seat's name and key, and joining never takes one or happens in the middle of a week.
 - The move that you type is only made for your own seat. Any others that follow are for seats that have a stand-in.
 - A `try` is answered all through picking, and at no other time. Its answer is one message for you alone, and changes nothing in the game or the timer.
-- Quitting or a skip only gives that one seat a stand-in. A skip only works on someone who is awaited, and who is cut off or has had two minutes by the house's timer.
+- Quitting or a skip only gives that one seat a stand-in. A skip only works on someone who is awaited, and who is cut off or has had two minutes by the house's timer. Until everyone has ranked, it always takes the two minutes.
 - Losing your connection during a week and rejoining change nothing in the game, and nobody else's seat. Of those who rejoin, only the first back in an empty house restarts the two minutes.
 - If a lost connection empties a house during a week, its time runs out after exactly ten minutes. It never runs out while somebody is connected. The limit of 1,000 empty houses can still end it sooner.
 - This stops at one house. Finding and keeping your house, making keys and when else the timer restarts are only tested. So is that any line you type, even a `try`, stops your stand-in and tells the others that you're back.
+
+Falling behind (src/state.stet):
+- However long the news of a week's moves is, it's all kept for you, and takes none of the 64 KB that you may fall behind by. That's if you haven't been cut off already, and no earlier week's moves are waiting to be sent to you. Telling that news from the rest, and sending it, are only tested.
 
 ## What's only tested
 - That what you type reaches the rules as your move, with your word's letters as you typed them, and that the text truly says what came of it.
 - That each text goes to the right connection. src/house.tests plays whole weeks twice, with different secrets and unused choices, and compares all that one housemate is told, including refusals, `look`, `try`, rejoining and stand-ins' moves. In houses of seven or eight, it only varies the hidden chores until the first deal.
 - That the server keeps and forgets houses when it should, including after a `quit` and past 1,000 empty ones. src/state.tests compares it with a plain model.
 - That the two minutes start again with each round, and that a skip is accepted when it's due, so that one housemate can finish a week that the others have left.
+- That each week begins with a fresh two minutes and no stand-ins, so that nobody ranks for you early unless you quit.
 - That keys, seats, and a stand-in's ranking, chore and number are drawn at random, and that a stand-in leaves your list alone until it runs out.
-- That nobody can flood you off the server by talking, changing a move or reconnecting, and that you hear all of a week that stand-ins finish at once.
+- That nobody can flood you off the server by talking, changing a move or reconnecting, and that you hear all of a week that stand-ins finish if you're keeping up.
+- That a `point` with `to` or `at` is refused, that a newcomer may mistype twice, and that Greek is spelled with its final ς.
 - That a `try` takes the same words and numbers as `pick`, and never counts as an interruption.
 - Players who act at the same moment, and slow or rude clients.
 
-test/play.py plays whole weeks in 51 houses at once on the built server, and checks the rules from the players' side. test/outage.py empties 1,001 full houses there, and rejoins the last 1,000.
+test/play.py plays whole weeks in 51 houses at once on the built server, and checks the rules from the players' side. test/outage.py empties 1,001 full houses there, and rejoins the last 1,000. slow/listeners.py has stand-ins finish the week around a listener in 300 houses. It takes two minutes, and is run by hand.
 
 Only the rules for a move, and a stand-in's choice of one, are proved never to panic. Elsewhere, indexes and other assumptions are checked at run time. If one fails, that command is undone and its connection ends.

@@ -181,7 +181,7 @@ pub fn House.act(edit self, client: Int, action: Action, now: MonotonicTime) fai
   // The move that you type is never made for anyone else.
   claim before House.play(house, mover, _, _) { house.members.get(mover)?.client == client }
 
-  // Nothing that anyone does has a stand-in rank for you before your two minutes are up.
+  // Until the two minutes to rank are up, no action brings in a stand-in.
   claim if old @game is some(game) and game.phase is :ranking(_) and now - old @asked_at < 2m {
     House.hand_to_stand_in never called
   }

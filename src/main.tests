@@ -3,33 +3,12 @@
 import tasks
 import server/scenarios { checkpoint, close, send_sigterm, wait, write_bytes }
 import ./chores { Chore }
+import ./scenes/players {
+  cut_off, move_in, play_on, quartet, receive, rejoin_line, send, start_week, trio,
+}
 
 fn with_server(scenario: fn()) {
   scenarios.run(main, settings: ["--listen", "127.0.0.1:8090"], scenario)
-}
-
-// Sends text on the named connection, which stays open, and returns what arrives within a second.
-fn send(connection: Str, text: Str) -> Text {
-  write_bytes(connection, text, 1s).bytes().utf8_lossy()
-}
-
-fn receive(connection: Str) -> Text { send(connection, "") }
-
-// Each name gets a connection of that name, with nothing left to read on it. Returns the lines that
-// let them back in.
-fn move_in(house: Str, names: [Str]) -> ignorable List<Text> {
-  rejoins = names.map(name => {
-    welcome = send(name, "join {house} {name}\n")
-    expect welcome.contains("{name} moves into")
-    rejoin_line(welcome)
-  })
-
-  for name in names { _ = receive(name) }
-  rejoins
-}
-
-fn rejoin_line(welcome: Str) -> Text {
-  "{(welcome.cut_text("type: ").1 else panic("there's no key")).lines()[0]}\n"
 }
 
 test "housemates see each other come and go, and other houses don't" with scenarios {
@@ -64,42 +43,6 @@ test "of two who ask for the eighth place at once, only one gets it" with scenar
   })
 }
 
-// Everyone makes the plainest move that they're asked for, until nobody is asked for one. Returns
-// what each was told.
-fn play_on(names: [Str]) -> List<Text> {
-  var heard = List.filled(names.size, Text("")), has_moved = true
-  while has_moved {
-    has_moved = false
-    for i, name in names {
-      var news = send(name, "look\n")
-      if answer_to(news) is some(move) {
-        news.add(send(name, "{move}\n"))
-        has_moved = true
-      }
-
-      expect not news.contains("Sorry")
-      heard[i].add(news)
-    }
-  }
-
-  heard
-}
-
-fn answer_to(news: Str) -> Text? {
-  lines = news.lines()
-  words = (try lines.last()).words().list()
-  match words {
-    [">", "Rank", ..] => "rank b c d i l s t v"
-    [">", "Your", "turn:", ..] => {
-      chore = try (try lines[lines.size - 2].cut_text("misery: ").1).words().first()
-      "write {chore} {words[10].trim_suffix(".")}"
-    }
-    [">", "In", "secret:", "pick", ..] => "pick green 3"
-    [">", "In", "secret:", "point", ..] => "point {words[words.size - 1].trim_suffix(".")}"
-    else => none
-  }
-}
-
 test "three play a week, and can then start another" with scenarios {
   with_server(() => {
     move_in("flat", ["ann", "bob"])
@@ -110,7 +53,7 @@ test "three play a week, and can then start another" with scenarios {
     expect send("dan", "join flat dan\n").ends_with("in the middle of a week.\n")
     expect send("dan", "look\n") == "Sorry, join a house first: join HOUSE NAME\n"
 
-    for heard in play_on(["ann", "bob", "cat"]) {
+    for heard in play_on(trio) {
       expect heard.count("Everyone points!") == 7 and heard.count("The week's misery") == 1
     }
 
@@ -121,10 +64,9 @@ test "three play a week, and can then start another" with scenarios {
 
 test "when all start and rank at once, there's one week and one Monday" with scenarios {
   with_server(() => {
-    names: List<Str> = ["ann", "bob", "cat"]
-    move_in("flat", names)
+    move_in("flat", trio)
     replies = simulate(only: [], () => {
-      tasks.map(names, name => send(name, "start\nrank b c d i l s t v\n"))
+      tasks.map(trio, name => send(name, "start\nrank b c d i l s t v\n"))
     })
 
     for reply in replies {
@@ -135,19 +77,9 @@ test "when all start and rank at once, there's one week and one Monday" with sce
   })
 }
 
-// Starts a week for ann, bob and cat, and returns the line that lets cat back in.
-fn start_week() -> Text {
-  move_in("flat", ["ann", "bob"])
-  welcome = send("cat", "join flat cat\n")
-  expect not receive("ann").contains("rejoin")
-  _ = send("ann", "start\n")
-  for name in ["bob", "cat"] { _ = receive(name) }
-  rejoin_line(welcome)
-}
-
 test "a seat and its ranking are kept for whoever has the key" with scenarios {
   with_server(() => {
-    rejoin = start_week()
+    rejoin = start_week().rejoins["cat"]
     _ = send("cat", "rank v t s l i d c b\n")
     close("cat")
     expect send("ann", "rank b c d i l s t v\n").contains("cat has lost their connection.")
@@ -160,13 +92,13 @@ test "a seat and its ranking are kept for whoever has the key" with scenarios {
     }
 
     expect send("cat", rejoin).contains("for each chore: vacuuming 1, toilet 2")
-    expect play_on(["ann", "bob", "cat"])[2].contains("The week's misery")
+    expect play_on(trio)[2].contains("The week's misery")
   })
 }
 
 test "of those who rejoin one seat at once, only the last keeps it" with scenarios {
   with_server(() => {
-    rejoin = start_week()
+    rejoin = start_week().rejoins["cat"]
     replies = simulate(only: [], () => tasks.map_index(3, i => write_bytes("new{i}", rejoin, 1s)))
     expect replies.count(reply => not reply.is_closed()) == 1
     expect receive("cat") == "You have rejoined on another connection.\n"
@@ -176,7 +108,7 @@ test "of those who rejoin one seat at once, only the last keeps it" with scenari
 
 test "one housemate can finish a week that the others have left" with scenarios {
   with_server(() => {
-    _ = start_week()
+    start_week()
     expect send("bob", "quit\n") == "Goodbye.\n"
     close("cat")
     wait(2m)
@@ -190,7 +122,7 @@ test "one housemate can finish a week that the others have left" with scenarios 
 
 test "a connected housemate gets two minutes, and can take over again" with scenarios {
   with_server(() => {
-    _ = start_week()
+    start_week()
     wait(110s)
     expect send("ann", "skip cat\n").contains("gets two minutes")
     wait(10s)
@@ -210,17 +142,16 @@ const too_soon_to_rank = "Sorry, everyone gets two minutes to rank, even if they
 test "someone who's cut off before ranking can come back and rank, but is skipped at once later"
     with scenarios {
   with_server(() => {
-    rejoins = move_in("flat", trio)
-    seats = seats_in(send("ann", "start\n"))
+    week = start_week()
     cut_off(["bob"])
     for name in ["cat", "ann"] { _ = send(name, "rank b c d i l s t v\n") }
     expect send("ann", "skip bob\n") == too_soon_to_rank
 
     wait(1m)
-    expect send("bob", rejoins[1]).contains("\n> Rank them")
+    expect send("bob", week.rejoins["bob"]).contains("\n> Rank them")
     expect send("bob", "rank v t s l i d c b\n").starts_with("Your misery for each chore: vacuum")
     for turn in 0..7 {
-      _ = send(seats[turn % 3], "write {Chore.all[turn].name} {turn + 1}\n")
+      _ = send(week.seats[turn % 3], "write {Chore.all[turn].name} {turn + 1}\n")
     }
 
     _ = receive("ann")
@@ -234,9 +165,7 @@ test "someone who's cut off before ranking can come back and rank, but is skippe
 
 test "someone who's cut off before ranking can be skipped after two minutes" with scenarios {
   with_server(() => {
-    move_in("flat", trio)
-    started_at = checkpoint().at
-    _ = send("ann", "start\n")
+    started_at = start_week().started_at
     cut_off(["bob"])
     expect receive("ann")
       == "bob has lost their connection. Wait for them to rejoin, or skip them once they've had two minutes to rank.\n"
@@ -251,7 +180,7 @@ test "someone who's cut off before ranking can be skipped after two minutes" wit
 
 test "a stand-in ranks at once for someone who quits" with scenarios {
   with_server(() => {
-    _ = start_week()
+    start_week()
     _ = send("bob", "quit\n")
     expect receive("ann")
       == "bob walks out, and a stand-in takes over.\nbob has ranked the chores.\n"
@@ -260,7 +189,7 @@ test "a stand-in ranks at once for someone who quits" with scenarios {
 
 test "answering the prompt that you were skipped at takes your seat back" with scenarios {
   with_server(() => {
-    _ = start_week()
+    start_week()
     for name in ["ann", "bob"] { _ = send(name, "rank b c d i l s t v\n") }
     wait(2m)
     expect send("ann", "skip cat\n").contains("=== Monday ===")
@@ -291,7 +220,7 @@ test "whatever a skipped housemate types, their stand-in stops" with scenarios {
     "x".repeat(2000),
   )
   with_server(() => {
-    _ = start_week()
+    start_week()
     wait(2m)
     expect send("ann", "skip cat\n").contains("A stand-in plays for cat")
     _ = send("cat", "{line}\n")
@@ -304,7 +233,7 @@ test "whatever a skipped housemate types, their stand-in stops" with scenarios {
 
 test "only a new move to make restarts the two minutes" with scenarios {
   with_server(() => {
-    rejoin = start_week()
+    rejoin = start_week().rejoins["cat"]
     _ = send("bob", "rank b c d i l s t v\n")
     wait(100s)
     _ = send("bob", "rank v t s l i d c b\nquit\n")
@@ -319,7 +248,7 @@ test "only a new move to make restarts the two minutes" with scenarios {
 
 test "a key only opens the seat that it was given for" with scenarios {
   with_server(() => {
-    rejoin = start_week()
+    rejoin = start_week().rejoins["cat"]
     key = rejoin.trim().last_bytes(32)
     for i, wrong in [key[..31], "{key}0", key[..1]] {
       expect send("thief{i}", "rejoin flat cat {wrong}\n").contains("no seat is being kept")
@@ -331,13 +260,6 @@ test "a key only opens the seat that it was given for" with scenarios {
     expect send("other cat", rejoin) == "Sorry, you're already in a house.\n"
     expect receive("cat") == "" and receive("ann") == ""
   })
-}
-
-const trio: List<Str> = ["ann", "bob", "cat"]
-
-fn cut_off(names: [Str]) {
-  for name in names { close(name) }
-  wait(1s)
 }
 
 test "between weeks, a house is forgotten once nobody is connected to it" with scenarios {
@@ -352,8 +274,7 @@ test "between weeks, a house is forgotten once nobody is connected to it" with s
 test "an empty house is kept for ten minutes, whoever knocks" with scenarios {
   is_join_first = each(false, true)
   with_server(() => {
-    rejoins = move_in("flat", trio)
-    _ = send("ann", "start\n")
+    rejoins = start_week().rejoins
     cut_off(trio)
     wait(9m)
     expect send("thief", "rejoin flat ann {"0".repeat(32)}\n").contains("no seat is being kept")
@@ -361,17 +282,17 @@ test "an empty house is kept for ten minutes, whoever knocks" with scenarios {
 
     wait(2m)
     if not is_join_first {
-      expect send("ann", rejoins[0]).contains("no seat is being kept")
+      expect send("ann", rejoins["ann"]).contains("no seat is being kept")
     }
 
     expect send("dan", "join flat ann\n").contains("Housemates: ann.\n")
-    expect send("old ann", rejoins[0]).contains("no seat is being kept")
+    expect send("old ann", rejoins["ann"]).contains("no seat is being kept")
   })
 }
 
 test "the ten minutes start afresh each time that the house empties" with scenarios {
   with_server(() => {
-    rejoin = start_week()
+    rejoin = start_week().rejoins["cat"]
     cut_off(trio)
     for _ in 0..3 {
       wait(595s)
@@ -386,15 +307,14 @@ test "the ten minutes start afresh each time that the house empties" with scenar
 
 test "only the first to come back to an empty house restarts the two minutes" with scenarios {
   with_server(() => {
-    rejoins = move_in("flat", trio + ["dan"])
-    _ = send("ann", "start\n")
-    cut_off(trio + ["dan"])
+    rejoins = start_week(quartet).rejoins
+    cut_off(quartet)
     wait(9m)
-    _ = send("ann", rejoins[0])
+    _ = send("ann", rejoins["ann"])
     expect send("ann", "skip dan\n") == too_soon_to_rank
 
     wait(110s)
-    _ = send("bob", rejoins[1])
+    _ = send("bob", rejoins["bob"])
     expect send("ann", "skip bob\n").contains("gets two minutes")
     wait(10s)
     expect send("ann", "skip bob\n").contains("A stand-in plays for bob")
@@ -404,20 +324,19 @@ test "only the first to come back to an empty house restarts the two minutes" wi
 
 test "a house is kept for the one who was cut off, after the others quit" with scenarios {
   with_server(() => {
-    rejoins = move_in("flat", trio)
-    _ = send("ann", "start\n")
+    rejoins = start_week().rejoins
     cut_off(["ann"])
     wait(6m)  // The ten minutes only begin with the last quit.
     for name in ["bob", "cat"] { _ = send(name, "quit\n") }
     wait(5m)
-    expect send("ann", rejoins[0]).contains("Waiting for ann.\nThe chores: ")
+    expect send("ann", rejoins["ann"]).contains("Waiting for ann.\nThe chores: ")
     expect play_on(["ann"])[0].count("Everyone points!") == 7
   })
 }
 
 test "a house whose stand-ins finish the week is forgotten at once" with scenarios {
   with_server(() => {
-    rejoin = start_week()
+    rejoin = start_week().rejoins["cat"]
     for name in trio { expect send(name, "quit\n").ends_with("Goodbye.\n") }
     expect send("cat again", rejoin).contains("no seat is being kept")
     expect send("dan", "join flat dan\n").contains("Housemates: dan.")
@@ -426,10 +345,9 @@ test "a house whose stand-ins finish the week is forgotten at once" with scenari
 
 test "when all come back at once, beside strangers, each gets just their own seat" with scenarios {
   with_server(() => {
-    rejoins = move_in("flat", trio)
-    _ = send("ann", "start\n")
+    rejoins = start_week().rejoins
     cut_off(trio)
-    lines = rejoins + ["join flat ann\n", rejoins[1].replace("flat bob", "flat ann")]
+    lines = rejoins.values() + ["join flat ann\n", rejoins["bob"].replace("flat bob", "flat ann")]
     replies = simulate(only: [], () => tasks.map_index(5, i => send("new{i}", lines[i])))
     for i, name in trio {
       expect replies[i].contains("{name} is back.\nThe chores are being")
@@ -443,27 +361,20 @@ test "when all come back at once, beside strangers, each gets just their own sea
   })
 }
 
-const quartet: List<Str> = ["ann", "bob", "cat", "dan"]
-
 // `seats` has the names round the table, and `rejoins` is in the order of `quartet`.
 data Monday { seats: List<Text>, rejoins: List<Text> }
 
-fn seats_in(news: Str) -> List<Text> {
-  round = (news.cut_text("Round the table: ").1 else panic("there are no seats")).cut('.').0
-  round.split_text(", ").map(name => Text(name))
-}
-
 // Four rank alike, and write the chores in alphabetical order under flaps 1 to 8.
 fn play_until_picking() -> Monday {
-  rejoins = move_in("flat", quartet)
-  seats = seats_in(send("ann", "start\n"))
+  week = start_week(quartet)
+  seats = week.seats
   for name in seats { _ = send(name, "rank b c d i l s t v\n") }
   for turn, initial in ["b", "c", "d", "i", "l", "s", "t"] {
     _ = send(seats[turn % 4], "write {initial} {turn + 1}\n")
   }
 
   for name in seats { _ = receive(name) }
-  Monday { seats, rejoins }
+  Monday { seats, rejoins: week.rejoins.values() }
 }
 
 // If all pick red 1. The last seat is counted first.
@@ -556,13 +467,8 @@ fn Flat.new(house: Str = "flat") -> Flat {
 // It's Monday, and nobody has picked. The count begins at flap 1, for dan, cat, bob and then ann.
 fn Flat.at_picking(house: Str = "flat") -> Flat {
   names = List.filled_by(4, i => "{house}p{i}")
-  rejoins = move_in(house, names.map(name => name[..]))
-  players = seats_in(send(names[0], "start\n"))
-  flat = Flat {
-    players,
-    rejoins: players.map(name => rejoins[names.find(name) else panic("they joined")]),
-  }
-
+  week = start_week(names.map(name => name[..]), house)
+  flat = Flat { players: week.seats, rejoins: week.seats.map(name => week.rejoins[name]) }
   orders = ["c i l v b d s t", "c v i l b d s t", "c i l v b d s t", "c l v i b d s t"]
   for seat, name in quartet { flat.ask(name, "rank {orders[seat]}") }
   flat.write_in_order(day: 0)
@@ -940,8 +846,7 @@ test "when all give their lists at once, each round is played once" with scenari
 // Returns the names round the table. The first has the toilet, the second dishes and the third
 // ironing, and all would rather have them in the order dishes, toilet, ironing.
 fn deal_toilet_dishes_and_ironing() -> List<Text> {
-  move_in("flat", trio)
-  seats = seats_in(send("ann", "start\n"))
+  seats = start_week().seats
   for name in seats {
     expect send(name, "rank di to ir bi co la sh va\n").contains("dishes 1, toilet 2, ironing 3")
   }
@@ -1123,7 +1028,7 @@ test "a housemate who stops reading doesn't hold up the others" with scenarios {
 
 test "a flood of talk can't cut a housemate off, so as to skip them early" with scenarios {
   with_server(() => {
-    _ = start_week()
+    start_week()
 
     // This takes two seconds, and only then does bob's client catch up.
     for _ in 0..20 { _ = send("ann", "say {"x".repeat(1000)}\n".repeat(10)) }
@@ -1134,7 +1039,7 @@ test "a flood of talk can't cut a housemate off, so as to skip them early" with 
 
 test "you may interrupt eight times and then once a second, but can always play" with scenarios {
   with_server(() => {
-    rejoin = start_week()
+    rejoin = start_week().rejoins["cat"]
     sorry = "Sorry, that's too much at once. Wait a second, and type it again.\n"
     wait(1m)
     expect send("cat", "say hi\n".repeat(9)) == "<cat> hi\n".repeat(8) + sorry

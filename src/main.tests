@@ -3,6 +3,7 @@
 import tasks
 import server/scenarios { checkpoint, close, send_sigterm, wait, write_bytes }
 import ./chores { Chore }
+import ./scenes/flat { Flat }
 import ./scenes/players {
   cut_off, move_in, play_on, quartet, receive, rejoin_line, send, start_week, trio,
 }
@@ -361,150 +362,73 @@ test "when all come back at once, beside strangers, each gets just their own sea
   })
 }
 
-// `seats` has the names round the table, and `rejoins` is in the order of `quartet`.
-data Monday { seats: List<Text>, rejoins: List<Text> }
-
-// Four rank alike, and write the chores in alphabetical order under flaps 1 to 8.
-fn play_until_picking() -> Monday {
-  week = start_week(quartet)
-  seats = week.seats
-  for name in seats { _ = send(name, "rank b c d i l s t v\n") }
-  for turn, initial in ["b", "c", "d", "i", "l", "s", "t"] {
-    _ = send(seats[turn % 4], "write {initial} {turn + 1}\n")
-  }
-
-  for name in seats { _ = receive(name) }
-  Monday { seats, rejoins: week.rejoins.values() }
-}
-
-// If all pick red 1. The last seat is counted first.
-fn Monday.deal_line(self) -> Text {
-  [a, b, c, d] = @seats else panic("there are four")
-  "\nDealt today: {a} has cooking, {b} has laundry, {c} has vacuuming, {d} has ironing.\n"
-}
-
 test "look has the teller and your last pick, and nobody else's" with scenarios {
+  (picker, onlooker) = each(("ann", "bob"), ("bob", "cat"), ("cat", "dan"), ("dan", "ann"))
   with_server(() => {
-    seats = play_until_picking().seats
-    order = "The count will begin at flap 1, for {seats.reversed().join(", then ")}.\n"
-    _ = send("ann", "pick blue 2\npick red 1\n")
-    look = send("ann", "look\n")
+    flat = Flat.at_picking()
+    order = "The count will begin at flap 1, for dan, then cat, then bob, then ann.\n"
+    flat.ask(picker, "pick blue 2\npick red 1")
+    look = flat.ask(picker, "look")
     expect look.contains("{order}You pick red and 1.\n")
     expect not look.contains("blue") and not look.contains("\n>")
 
     for turn, chore in Chore.all {
-      writer = seats[turn % 4]
-      expect look.contains("| {turn + 1} {chore.name} ") == (writer == "ann")
-      expect look.contains("| {turn + 1} ({writer}) ") == (writer != "ann")
+      writer = quartet[turn % 4]
+      expect look.contains("| {turn + 1} {chore.name} ") == (writer == picker)
+      expect look.contains("| {turn + 1} ({writer}) ") == (writer != picker)
     }
 
-    _ = receive("bob")
-    other = send("bob", "look\n")
+    other = flat.ask(onlooker, "look")
     expect other.count(order) == 1 and other.count("/---") == 1
     expect not other.words().any(word => word == "red" or word == "blue")
   })
 }
 
+const dealt_today =
+  "Dealt today: ann has cooking, bob has laundry, cat has vacuuming, dan has ironing."
+
 test "look has your last pointing, which outlasts an outage" with scenarios {
   with_server(() => {
-    monday = play_until_picking()
-    for name in quartet { _ = send(name, "pick red 1\n") }
-    [cook, launderer, sweeper, ironer] = monday.seats else panic("there are four")
-    _ = send(sweeper, "point laundry\npoint cooking\npoint toilet\n")
+    flat = Flat.at_pointing()
+    flat.ask("cat", "point laundry\npoint cooking\npoint toilet")
     for name in quartet {
-      _ = receive(name)
-      look = send(name, "look\n")
-      expect look.contains(monday.deal_line())
-      expect look.count("You point at") == if name == sweeper { 1 } else { 0 }
-      expect look.contains("\nYou point at cooking.\n") == (name == sweeper)
-      expect look.contains("\n>") == (name != sweeper)
+      look = flat.ask(name, "look")
+      expect look.contains("\n{dealt_today}\n")
+      expect look.count("You point at") == if name == "cat" { 1 } else { 0 }
+      expect look.contains("\nYou point at cooking.\n") == (name == "cat")
+      expect look.contains("\n>") == (name != "cat")
     }
 
-    cut_off(quartet)
+    flat.cut_off(quartet)
     wait(9m)
     expect send("eve", "join flat eve\n").ends_with("that house is in the middle of a week.\n")
-    for i, name in quartet {
-      reply = send(name, monday.rejoins[i])
-      expect reply.contains(monday.deal_line())
-      expect reply.contains("\nYou point at cooking.\n") == (name == sweeper)
+    for name in quartet {
+      reply = flat.rejoin(name)
+      expect reply.contains("\n{dealt_today}\n")
+      expect reply.contains("\nYou point at cooking.\n") == (name == "cat")
     }
 
-    expect send(sweeper, "skip {cook}\n").contains("gets two minutes")
-    _ = send(cook, "point cooking\n")
-    _ = send(launderer, "point laundry\n")
-    news = send(ironer, "point ironing\n")
-    expect news.contains("{sweeper} points at {cook}'s cooking")
+    expect flat.ask("cat", "skip {flat.player("ann")}").contains("gets two minutes")
+    flat.ask("ann", "point cooking")
+    flat.ask("bob", "point laundry")
+    news = flat.ask("dan", "point ironing")
+    expect news.contains("cat points at ann's cooking")
     expect news.contains("No circle closes")
   })
 }
 
 test "someone who missed the deal is told who holds what" with scenarios {
   with_server(() => {
-    monday = play_until_picking()
-    _ = send("bob", "pick red 1\n")
-    cut_off(["bob"])
-    for name in ["ann", "cat"] { _ = send(name, "pick red 1\n") }
-    expect not send("dan", "pick red 1\n").contains("Dealt today")
+    flat = Flat.at_picking()
+    flat.ask("bob", "pick red 1")
+    flat.cut_off(["bob"])
+    for name in ["ann", "cat"] { flat.ask(name, "pick red 1") }
+    expect not flat.ask("dan", "pick red 1").contains("Dealt today")
 
-    reply = send("bob", monday.rejoins[1])
-    expect reply.contains(monday.deal_line()) and reply.contains("\n> In secret: point CHORE.")
+    reply = flat.rejoin("bob")
+    expect reply.contains("\n{dealt_today}\n") and reply.contains("\n> In secret: point CHORE.")
     expect not reply.contains("You point at")
   })
-}
-
-// Four play under other names, and go by ann, bob, cat and dan here, in the order of their seats.
-// `players` and `rejoins` are in that order too.
-data Flat { players: List<Text>, rejoins: List<Text> }
-
-// Ann has been dealt cooking, bob laundry, cat vacuuming and dan ironing.
-fn Flat.new(house: Str = "flat") -> Flat {
-  flat = Flat.at_picking(house)
-  for name in quartet { flat.ask(name, "pick red 1") }
-  for name in quartet { _ = flat.news(name) }
-  flat
-}
-
-// It's Monday, and nobody has picked. The count begins at flap 1, for dan, cat, bob and then ann.
-fn Flat.at_picking(house: Str = "flat") -> Flat {
-  names = List.filled_by(4, i => "{house}p{i}")
-  week = start_week(names.map(name => name[..]), house)
-  flat = Flat { players: week.seats, rejoins: week.seats.map(name => week.rejoins[name]) }
-  orders = ["c i l v b d s t", "c v i l b d s t", "c i l v b d s t", "c l v i b d s t"]
-  for seat, name in quartet { flat.ask(name, "rank {orders[seat]}") }
-  flat.write_in_order(day: 0)
-  flat
-}
-
-// The chores go in alphabetical order under flaps 1 to 8.
-fn Flat.write_in_order(self, day: Int) {
-  for turn in 0..7 {
-    @ask(quartet[(day + turn) % 4], "write {Chore.all[turn].name} {turn + 1}")
-  }
-
-  for name in quartet { _ = @news(name) }
-}
-
-fn Flat.player(self, name: Str) -> Text { @players[quartet.find(name) else panic("who's that?")] }
-
-// Returns what has arrived since this housemate last read.
-fn Flat.news(self, name: Str) -> Text { @renamed(receive(@player(name))) }
-
-// Returns the reply, without any earlier news.
-fn Flat.ask(self, name: Str, line: Str) -> ignorable Text {
-  _ = @news(name)
-  @renamed(send(@player(name), "{line}\n"))
-}
-
-fn Flat.renamed(self, text: Str) -> Text {
-  var renamed = Text(text)
-  for seat, player in @players { renamed = renamed.replace(player, quartet[seat]) }
-  renamed
-}
-
-// Each points in turn, from ann. Returns dan's reply.
-fn Flat.point(self, lists: [Str]) -> ignorable Text {
-  for seat in 0..3 { @ask(quartet[seat], "point {lists[seat]}") }
-  @ask("dan", "point {lists[3]}")
 }
 
 const red_for_dan = "You pick red and 1.\nThat's 4 steps, to flap 4, where you wrote ironing.\n"
@@ -591,8 +515,8 @@ test "tries are never interruptions, and leave your pick as it was" with scenari
     expect flat.renamed(replies)
       == "That's 6 steps, to flap 6, which bob wrote.\n".repeat(20) + "<dan> hi\n"
 
-    cut_off([flat.player("dan")])
-    reply = flat.ask("dan", flat.rejoins[3].trim())
+    flat.cut_off(["dan"])
+    reply = flat.rejoin("dan")
     expect reply.contains("\n{red_for_dan}Waiting for ann, bob, cat.\n")
     expect not reply.contains("blue") and not reply.contains("6 steps")
   })
@@ -620,9 +544,9 @@ test "a try is refused if it's mistyped, or if it isn't the time to pick" with s
 
 test "on Tuesday, the count begins at flap 2, for ann" with scenarios {
   with_server(() => {
-    flat = Flat()
+    flat = Flat.at_pointing()
     flat.point(["cooking", "laundry", "vacuuming", "ironing"])
-    flat.write_in_order(day: 1)
+    flat.write(day: 1)
     expect flat.ask("ann", "try red 1") == "That's 4 steps, to flap 5, which bob wrote.\n"
     expect flat.ask("ann", "try a 2") == "That's 3 steps, to flap 4, where you wrote ironing.\n"
     expect flat.ask("dan", "try red 1") == "That's 4 {from_wherever}"
@@ -668,7 +592,7 @@ const circle_of_three = """
 
 test "those who miss a circle point again" with scenarios {
   with_server(() => {
-    flat = Flat()
+    flat = Flat.at_pointing()
     flat.point(["cooking"; 4])
     expect flat.news("ann").ends_with("""
       Everyone points!
@@ -696,7 +620,7 @@ test "those who miss a circle point again" with scenarios {
 test "with next choices, rounds follow at once, and unused choices stay secret" with scenarios {
   with_server(() => {
     told = [("barn", "c, i, l", "c l v"), ("flat", "c i", "c l")].map(((house, cats, dans)) => {
-      flat = Flat(house)
+      flat = Flat.at_pointing(house: house)
       flat.ask("ann", "point c")
       flat.ask("bob", "point c v")
       rest = if house == "barn" { ", then laundry" } else { "" }
@@ -717,7 +641,7 @@ test "with next choices, rounds follow at once, and unused choices stay secret" 
 
 test "only someone whose list has run out is asked, or can be skipped" with scenarios {
   with_server(() => {
-    flat = Flat()
+    flat = Flat.at_pointing()
     wait(3m)
     expect flat.point(["cooking", "vacuuming", "cooking", "laundry"]).ends_with(three_in_play)
     for name in trio { expect flat.news(name).contains("\n>") == (name == "cat") }
@@ -738,7 +662,7 @@ test "only someone whose list has run out is asked, or can be skipped" with scen
 
 test "a list can be replaced while a round waits" with scenarios {
   with_server(() => {
-    flat = Flat()
+    flat = Flat.at_pointing()
     flat.point(["cooking", "vacuuming", "cooking", "laundry"])
     expect flat.ask("bob", "point ironing") == "You point at ironing.\n"
     expect flat.ask("cat", "point laundry").contains("""
@@ -754,7 +678,7 @@ test "a list can be replaced while a round waits" with scenarios {
 
 test "replacing a list is an interruption, and doesn't restart the two minutes" with scenarios {
   with_server(() => {
-    flat = Flat()
+    flat = Flat.at_pointing()
     flat.point(["cooking", "vacuuming", "cooking", "laundry"])
     wait(100s)
     replies = flat.ask("bob", "{"point i\n".repeat(8)}point v")
@@ -769,7 +693,7 @@ test "replacing a list is an interruption, and doesn't restart the two minutes" 
 test "a refused list leaves the earlier one, and a day without a circle says so once"
     with scenarios {
   with_server(() => {
-    flat = Flat()
+    flat = Flat.at_pointing()
     flat.ask("bob", "point c l")
     expect flat.ask("bob", "point v v") == "Sorry, a chore may only be on your list once.\n"
     expect flat.ask("bob", "point c bins") == "Sorry, nobody was dealt that chore today.\n"
@@ -794,15 +718,15 @@ test "a refused list leaves the earlier one, and a day without a circle says so 
 
 test "an outage keeps the round, the lists and who is settled" with scenarios {
   with_server(() => {
-    flat = Flat()
+    flat = Flat.at_pointing()
     expect not flat.ask("ann", "look").contains("Settled")
     flat.point(["c", "c v i", "c", "l"])
-    cut_off(flat.players.map(player => player[..]))
+    flat.cut_off(quartet)
     for seat, name in quartet {
-      reply = flat.ask(name, flat.rejoins[seat].trim())
+      reply = flat.rejoin(name)
       list = ["", "You point at vacuuming, then ironing.\n", "", "You point at laundry.\n"][seat]
       expect reply.contains("""
-        Dealt today: ann has cooking, bob has laundry, cat has vacuuming, dan has ironing.
+        {dealt_today}
         Settled: ann does cooking.
         {three_in_play}{list}Waiting for cat.
         """)
@@ -817,7 +741,7 @@ test "an outage keeps the round, the lists and who is settled" with scenarios {
 
 test "a stand-in leaves a list alone until it runs out" with scenarios {
   with_server(() => {
-    flat = Flat()
+    flat = Flat.at_pointing()
     flat.ask("bob", "point c i")
     for name in ["bob", "cat", "dan"] { flat.ask(name, "quit") }
     expect flat.ask("ann", "point cooking").contains("""
@@ -833,9 +757,10 @@ test "a stand-in leaves a list alone until it runs out" with scenarios {
 
 test "when all give their lists at once, each round is played once" with scenarios {
   with_server(() => {
-    flat = Flat()
+    flat = Flat.at_pointing()
     lines = ["point c\n", "point c v\n", "point c i l\n", "point c l v\n"]
-    replies = simulate(only: [], () => tasks.map_index(4, i => send(flat.players[i], lines[i])))
+    replies =
+      simulate(only: [], () => tasks.map_index(4, i => send(flat.player(quartet[i]), lines[i])))
     for reply in replies {
       expect reply.count("Everyone points!") == 1
         and flat.renamed(reply).count(circle_of_three) == 1
@@ -843,21 +768,16 @@ test "when all give their lists at once, each round is played once" with scenari
   })
 }
 
-// Returns the names round the table. The first has the toilet, the second dishes and the third
-// ironing, and all would rather have them in the order dishes, toilet, ironing.
-fn deal_toilet_dishes_and_ironing() -> List<Text> {
-  seats = start_week().seats
-  for name in seats {
-    expect send(name, "rank di to ir bi co la sh va\n").contains("dishes 1, toilet 2, ironing 3")
+// Ann has the toilet, bob dishes and cat ironing. Outside a point, "to" is the toilet.
+fn flat_with_toilet() -> Flat {
+  flat = Flat.at_pointing(rankings: ["di to ir bi co la sh va"; 3], writings: [
+    "i 4", "d 8", "to 5", "b 1", "c 2", "l 3", "s 6",
+  ])
+  for name in trio {
+    expect flat.ask(name, "look").contains("dishes 1, toilet 2, ironing 3")
   }
 
-  for turn, writing in ["i 4", "d 8", "to 5", "b 1", "c 2", "l 3", "s 6"] {
-    expect send(seats[turn % 3], "write {writing}\n").contains("You write ")
-  }
-
-  for name in seats { _ = send(name, "pick red 1\n") }
-  for name in seats { _ = receive(name) }
-  seats
+  flat
 }
 
 const leave_it_out =
@@ -865,25 +785,26 @@ const leave_it_out =
 
 test "a point with the word to or at is refused, and the others hear nothing" with scenarios {
   with_server(() => {
-    [ann, bob, cat] = deal_toilet_dishes_and_ironing() else panic("there are three")
+    flat = flat_with_toilet()
     for line in ["point to dishes", "point at dishes", "point dishes TO", "point to"] {
-      expect send(cat, "{line}\n") == leave_it_out
+      expect flat.ask("cat", line) == leave_it_out
     }
 
-    expect receive(ann) == "" and receive(bob) == ""
-    look = send(cat, "look\n")
-    expect look.contains("{ann} has toilet, {bob} has dishes, {cat} has ironing.\n")
-    expect look.contains("\nWaiting for {ann}, {bob}, {cat}.\n")
+    expect flat.news("ann") == "" and flat.news("bob") == ""
+    look = flat.ask("cat", "look")
+    expect look.contains("ann has toilet, bob has dishes, cat has ironing.\n")
+    expect look.contains("\nWaiting for ann, bob, cat.\n")
   })
 }
 
 test "a point with the word to leaves the earlier list, and t or toi is the toilet" with scenarios {
   with_server(() => {
-    cat = deal_toilet_dishes_and_ironing()[2]
-    expect send(cat, "point dishes\npoint to dishes\n") == "You point at dishes.\n{leave_it_out}"
-    expect send(cat, "look\n").contains("\nYou point at dishes.\n")
+    flat = flat_with_toilet()
+    expect flat.ask("cat", "point dishes\npoint to dishes")
+      == "You point at dishes.\n{leave_it_out}"
+    expect flat.ask("cat", "look").contains("\nYou point at dishes.\n")
     for line in ["point t d", "point toi d"] {
-      expect send(cat, "{line}\n") == "You point at toilet, then dishes.\n"
+      expect flat.ask("cat", line) == "You point at toilet, then dishes.\n"
     }
   })
 }

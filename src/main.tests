@@ -4,44 +4,10 @@ import tasks
 import server/scenarios { checkpoint, close, send_sigterm, wait, write_bytes }
 import ./chores { Chore }
 import ./scenes/flat { Flat }
-import ./scenes/players {
-  cut_off, move_in, play_on, quartet, receive, rejoin_line, send, start_week, trio,
-}
+import ./scenes/players { cut_off, move_in, play_on, quartet, receive, send, start_week, trio }
 
-fn with_server(scenario: fn()) {
+pub fn with_server(scenario: fn()) {
   scenarios.run(main, settings: ["--listen", "127.0.0.1:8090"], scenario)
-}
-
-test "housemates see each other come and go, and other houses don't" with scenarios {
-  with_server(() => {
-    expect receive("ann").starts_with("Welcome")
-    move_in("flat", ["ann"])
-    move_in("barn", ["zed"])
-    _ = send("bob", "join flat bob\n")
-    expect receive("ann").starts_with("bob moves into flat. Housemates: ann, bob.\n")
-
-    close("bob")
-    expect receive("ann").starts_with("bob moves out.\n")
-    expect send("ann", "join barn ann\n") == "Sorry, you're already in a house.\n"
-    expect receive("zed") == ""
-  })
-}
-
-test "of those who ask for one name at once, only one gets it" with scenarios {
-  with_server(() => {
-    replies = simulate(only: [], () => tasks.map_index(3, i => send("c{i}", "join flat ann\n")))
-    expect replies.count(reply => reply.contains("ann moves into flat")) == 1
-    expect replies.count(reply => reply.contains("has that name")) == 2
-  })
-}
-
-test "of two who ask for the eighth place at once, only one gets it" with scenarios {
-  with_server(() => {
-    move_in("flat", ["a", "b", "c", "d", "e", "f", "g"])
-    replies = simulate(only: [], () => tasks.map_index(2, i => send("p{i}", "join flat p{i}\n")))
-    expect replies.count(reply => reply.contains("moves into flat")) == 1
-    expect replies.count(reply => reply.contains("already has eight")) == 1
-  })
 }
 
 test "three play a week, and can then start another" with scenarios {
@@ -809,183 +775,12 @@ test "a point with the word to leaves the earlier list, and t or toi is the toil
   })
 }
 
-test "Greek names are spelled with their final sigma, and match however it's typed" with scenarios {
-  with_server(() => {
-    welcome = send("nikos", "join οδός ΝΊΚΟΣ\n")
-    expect welcome.contains("\nνίκος moves into οδός. ")
-    expect send("sofia", "join οδός σοφία\n").contains("\nσοφία moves into οδός. ")
-    expect send("ann", "join οδός νίκοσ\n").ends_with("someone in that house has that name.\n")
-    expect send("ann", "join ΟΔΌΣ ann\nstart\n").contains("ann starts the week.")
-
-    cut_off(["nikos"])
-    expect rejoin_line(welcome).starts_with("rejoin οδός νίκος ")
-    expect send("nikos", rejoin_line(welcome)).contains("\nνίκος is back.\n")
-    wait(2m)
-    expect send("ann", "skip Νίκος\n").contains("A stand-in plays for νίκος until")
-  })
-}
-
 test "a Greek word is spelled with its final sigma, which is one step" with scenarios {
   with_server(() => {
     flat = Flat.at_picking()
     expect flat.ask("ann", "pick λόγος 2") == "You pick λόγος and 2.\nThat's 7 {from_wherever}"
     for name in quartet[1..] { flat.ask(name, "pick red 1") }
     expect flat.news("ann").contains(": Λ-Ό-Γ-Ο-Σ and 2 more opens flap ")
-  })
-}
-
-test "talk reaches the house, marked as the speaker's" with scenarios {
-  with_server(() => {
-    move_in("flat", ["ann", "bob"])
-    move_in("barn", ["zed"])
-    expect send("ann", "say Swap?\n") == "<ann> Swap?\n"
-    expect receive("bob") == "<ann> Swap?\n"
-    expect receive("zed") == ""
-  })
-}
-
-test "a housemate's typo is forgiven, but a stranger's third closes the connection" with scenarios {
-  with_server(() => {
-    move_in("flat", ["ann"])
-    expect send("ann", "hlep\nhelp\n").contains("Commands:")
-
-    reply = write_bytes("stranger", "EHLO example\nMAIL FROM:<>\nDATA\njoin flat bob\n", 1s)
-    expect reply.bytes().ends_with("begin with join or rejoin.\n") and reply.is_closed()
-    expect receive("ann") == ""
-  })
-}
-
-const not_a_command = "Sorry, that isn't a command. Type help to see them.\n"
-const connect_again = "Connect again, and begin with join or rejoin.\n"
-
-test "a newcomer may mistype twice, and then move in" with scenarios {
-  with_server(() => {
-    _ = receive("ann")
-    for line in ["hello", "jion flat ann"] { expect send("ann", "{line}\n") == not_a_command }
-    expect send("ann", "join flat ann\n").contains("ann moves into flat.")
-    expect send("ann", "hlep\n".repeat(3)) == not_a_command.repeat(3)
-  })
-}
-
-test "a newcomer's third line that isn't a command ends the connection" with scenarios {
-  with_server(() => {
-    _ = receive("bob")
-    expect send("bob", "hello\n") == not_a_command
-    expect send("bob", "help\n").starts_with("Commands:")
-    expect send("bob", "hi\n") == not_a_command
-    reply = write_bytes("bob", "hey\n", 1s)
-    expect reply.bytes().utf8_lossy() == "Sorry, that isn't a command.\n{connect_again}"
-    expect reply.is_closed()
-  })
-}
-
-// What a newcomer may send without getting into a house.
-table Knock   | line: Str           | is_typo: Bool | is_last: Bool {
-  hello       | "hello"             | true          | false
-  misspelled  | "jion flat ann"     | true          | false
-  empty_say   | "say"               | true          | false
-  blank       | ""                  | false         | false
-  help        | "help"              | false         | false
-  look        | "look"              | false         | false
-  half_a_join | "join flat"         | false         | false
-  taken_name  | "join flat ann"     | false         | false
-  wrong_key   | "rejoin flat ann 0" | false         | true
-  unprintable | "\u{1b}[A"          | false         | true
-}
-
-test "a newcomer is only thrown out when it's due, and is then told just to connect again" (
-  knocks: List<Knock>,
-) with scenarios {
-  with_server(() => {
-    move_in("flat", ["ann"])
-    _ = receive("new")
-    for i, knock in knocks {
-      reply = write_bytes("new", "{knock.line}\n", 1s)
-      text = reply.bytes().utf8_lossy()
-      is_last = knock.is_last or knocks[..i + 1].count(each => each.is_typo) == 3
-      expect reply.is_closed() == is_last and text.ends_with(connect_again) == is_last
-      if is_last {
-        expect not text.contains("help") and not text.contains("Type")
-        return
-      }
-
-      expect (text == not_a_command) == knock.is_typo
-    }
-  })
-}
-
-test "a line that's too long costs a housemate that line, and a stranger the connection"
-    with scenarios {
-  with_server(() => {
-    move_in("flat", ["ann"])
-    longest = "x".repeat(1020)
-    expect send("ann", "say {longest}\n") == "<ann> {longest}\n"
-    expect send("ann", "say {longest}x\nsay hi\n") == "Sorry, that line is too long.\n<ann> hi\n"
-
-    reply = write_bytes("stranger", "say {longest}x\njoin flat bob\n", 1s)
-    expect reply.bytes().ends_with("That line was too long.\n") and reply.is_closed()
-  })
-}
-
-test "a housemate who stops reading doesn't hold up the others" with scenarios {
-  with_server(() => {
-    talkers: List<Str> = ["ann", "cat", "dan", "eve", "fay"]
-    move_in("flat", talkers + ["bob"])
-    message = "x".repeat(1000)
-    for _ in 0..6 {
-      for talker in talkers {
-        _ = receive(talker)
-        expect send(talker, "say {message}\n".repeat(8)) == "<{talker}> {message}\n".repeat(8)
-      }
-
-      wait(7s)
-    }
-
-    _ = receive("ann")
-    wait(2m)
-    expect receive("ann") == "bob moves out.\n"
-  })
-}
-
-test "a flood of talk can't cut a housemate off, so as to skip them early" with scenarios {
-  with_server(() => {
-    start_week()
-
-    // This takes two seconds, and only then does bob's client catch up.
-    for _ in 0..20 { _ = send("ann", "say {"x".repeat(1000)}\n".repeat(10)) }
-    expect not write_bytes("bob", "", 1s).is_closed()
-    expect send("ann", "skip bob\n").contains("gets two minutes")
-  })
-}
-
-test "you may interrupt eight times and then once a second, but can always play" with scenarios {
-  with_server(() => {
-    rejoin = start_week().rejoins["cat"]
-    sorry = "Sorry, that's too much at once. Wait a second, and type it again.\n"
-    wait(1m)
-    expect send("cat", "say hi\n".repeat(9)) == "<cat> hi\n".repeat(8) + sorry
-    expect send("cat again", rejoin).ends_with(sorry)
-    expect send("cat", "look\n").contains("> Rank them")
-    expect send("cat", "rank b c d i l s t v\n").starts_with("Your misery")
-    expect send("cat", "rank v t s l i d c b\n") == sorry
-
-    // The others have allowances of their own, and heard nothing that was refused.
-    expect send("ann", "say shh\n")
-      == "<cat> hi\n".repeat(8) + "cat has ranked the chores.\n<ann> shh\n"
-    wait(1s)
-    expect send("cat", "say hi\n".repeat(2)) == "<ann> shh\n<cat> hi\n" + sorry
-    wait(1s)
-    expect send("cat again", rejoin).starts_with("cat is back.")
-  })
-}
-
-test "a silent stranger is dropped, but a silent housemate isn't" with scenarios {
-  with_server(() => {
-    move_in("flat", ["ann"])
-    _ = receive("stranger")
-    wait(6m)
-    expect receive("stranger") == "You were silent for too long.\n"
-    expect send("ann", "quit\n") == "Goodbye.\n"
   })
 }
 

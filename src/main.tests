@@ -3,7 +3,7 @@
 import tasks
 import server/scenarios { checkpoint, close, send_sigterm, wait, write_bytes }
 import ./chores { Chore }
-import ./scenes/flat { Flat }
+import ./scenes/flat { dealt_today, Flat, three_in_play }
 import ./scenes/players { cut_off, move_in, play_on, quartet, receive, send, start_week, trio }
 
 pub fn with_server(scenario: fn()) {
@@ -73,146 +73,6 @@ test "of those who rejoin one seat at once, only the last keeps it" with scenari
   })
 }
 
-test "one housemate can finish a week that the others have left" with scenarios {
-  with_server(() => {
-    start_week()
-    expect send("bob", "quit\n") == "Goodbye.\n"
-    close("cat")
-    wait(2m)
-    expect send("ann", "skip cat\n").contains("A stand-in plays for cat")
-
-    heard = play_on(["ann"])[0]
-    expect heard.count("Everyone points!") == 7
-    expect heard.ends_with("Housemates: ann.\nWaiting for 2 more.\n")
-  })
-}
-
-test "a connected housemate gets two minutes, and can take over again" with scenarios {
-  with_server(() => {
-    start_week()
-    wait(110s)
-    expect send("ann", "skip cat\n").contains("gets two minutes")
-    wait(10s)
-    expect send("ann", "skip cat\n").ends_with("cat has ranked the chores.\n")
-    expect send("ann", "skip cat\n").contains("someone that the game is waiting for")
-
-    expect send("cat", "rank v t s l i d c b\n").contains("cat is back.")
-    _ = play_on(["ann", "bob"])
-    expect send("ann", "look\n").ends_with("Waiting for cat.\n")
-    expect send("ann", "skip cat\n").contains("gets two minutes")
-    expect send("cat", "look\n").contains("for each chore: vacuuming 1, toilet 2")
-  })
-}
-
-const too_soon_to_rank = "Sorry, everyone gets two minutes to rank, even if they're cut off.\n"
-
-test "someone who's cut off before ranking can come back and rank, but is skipped at once later"
-    with scenarios {
-  with_server(() => {
-    week = start_week()
-    cut_off(["bob"])
-    for name in ["cat", "ann"] { _ = send(name, "rank b c d i l s t v\n") }
-    expect send("ann", "skip bob\n") == too_soon_to_rank
-
-    wait(1m)
-    expect send("bob", week.rejoins["bob"]).contains("\n> Rank them")
-    expect send("bob", "rank v t s l i d c b\n").starts_with("Your misery for each chore: vacuum")
-    for turn in 0..7 {
-      _ = send(week.seats[turn % 3], "write {Chore.all[turn].name} {turn + 1}\n")
-    }
-
-    _ = receive("ann")
-    cut_off(["bob"])
-    expect receive("ann")
-      == "bob has lost their connection. Wait for them to rejoin, or skip them.\n"
-    expect send("ann", "skip bob\n")
-      == "A stand-in plays for bob until they're back.\nbob has picked.\n"
-  })
-}
-
-test "someone who's cut off before ranking can be skipped after two minutes" with scenarios {
-  with_server(() => {
-    started_at = start_week().started_at
-    cut_off(["bob"])
-    expect receive("ann")
-      == "bob has lost their connection. Wait for them to rejoin, or skip them once they've had two minutes to rank.\n"
-    for name in ["cat", "ann"] { _ = send(name, "rank b c d i l s t v\n") }
-
-    wait(119s - Duration.from_ms(checkpoint().at - started_at))
-    expect send("ann", "skip bob\n") == too_soon_to_rank
-    wait(121s - Duration.from_ms(checkpoint().at - started_at))
-    expect send("ann", "skip bob\n").contains("bob has ranked the chores.\n\n=== Monday ===")
-  })
-}
-
-test "a stand-in ranks at once for someone who quits" with scenarios {
-  with_server(() => {
-    start_week()
-    _ = send("bob", "quit\n")
-    expect receive("ann")
-      == "bob walks out, and a stand-in takes over.\nbob has ranked the chores.\n"
-  })
-}
-
-test "answering the prompt that you were skipped at takes your seat back" with scenarios {
-  with_server(() => {
-    start_week()
-    for name in ["ann", "bob"] { _ = send(name, "rank b c d i l s t v\n") }
-    wait(2m)
-    expect send("ann", "skip cat\n").contains("=== Monday ===")
-
-    // It's too late for that move, but the week now waits for cat.
-    expect send("cat", "rank v t s l i d c b\n").contains("Sorry, this isn't the time")
-    _ = play_on(["ann", "bob"])
-    expect send("ann", "look\n").ends_with("Waiting for cat.\n")
-  })
-}
-
-test "whatever a skipped housemate types, their stand-in stops" with scenarios {
-  line = each(
-    "look",
-    "say hi",
-    "rank b c d i l s t v",
-    "write bins 1",
-    "pick red 1",
-    "try red 1",
-    "point bins",
-    "start",
-    "skip nobody",
-    "join flat cat",
-    "help",
-    "",
-    "hlep",
-    "\u{1b}[A",
-    "x".repeat(2000),
-  )
-  with_server(() => {
-    start_week()
-    wait(2m)
-    expect send("ann", "skip cat\n").contains("A stand-in plays for cat")
-    _ = send("cat", "{line}\n")
-    expect receive("ann").count("cat is back.\n") == 1
-
-    _ = play_on(["ann", "bob"])
-    expect send("ann", "look\n").ends_with("Waiting for cat.\n")
-  })
-}
-
-test "only a new move to make restarts the two minutes" with scenarios {
-  with_server(() => {
-    rejoin = start_week().rejoins["cat"]
-    _ = send("bob", "rank b c d i l s t v\n")
-    wait(100s)
-    _ = send("bob", "rank v t s l i d c b\nquit\n")
-    _ = send("ann", "rank b c d i l s t v\n")
-    _ = send("cat", "look\nsay One moment!\n")
-    expect send("cat again", rejoin).contains("> Rank them")
-    expect send("ann", "skip cat\n").contains("gets two minutes")
-    wait(20s)
-    expect send("ann", "skip cat\n").contains("=== Monday ===")
-  })
-}
-
 test "a key only opens the seat that it was given for" with scenarios {
   with_server(() => {
     rejoin = start_week().rejoins["cat"]
@@ -226,87 +86,6 @@ test "a key only opens the seat that it was given for" with scenarios {
     expect welcome.contains("rejoin barn cat") and not welcome.contains(key)
     expect send("other cat", rejoin) == "Sorry, you're already in a house.\n"
     expect receive("cat") == "" and receive("ann") == ""
-  })
-}
-
-test "between weeks, a house is forgotten once nobody is connected to it" with scenarios {
-  with_server(() => {
-    rejoins = move_in("flat", trio)
-    cut_off(trio)
-    expect send("cat", rejoins[2]).contains("no seat is being kept")
-    expect send("dan", "join flat dan\n").contains("Housemates: dan.")
-  })
-}
-
-test "an empty house is kept for ten minutes, whoever knocks" with scenarios {
-  is_join_first = each(false, true)
-  with_server(() => {
-    rejoins = start_week().rejoins
-    cut_off(trio)
-    wait(9m)
-    expect send("thief", "rejoin flat ann {"0".repeat(32)}\n").contains("no seat is being kept")
-    expect send("dan", "join flat dan\n").ends_with("that house is in the middle of a week.\n")
-
-    wait(2m)
-    if not is_join_first {
-      expect send("ann", rejoins["ann"]).contains("no seat is being kept")
-    }
-
-    expect send("dan", "join flat ann\n").contains("Housemates: ann.\n")
-    expect send("old ann", rejoins["ann"]).contains("no seat is being kept")
-  })
-}
-
-test "the ten minutes start afresh each time that the house empties" with scenarios {
-  with_server(() => {
-    rejoin = start_week().rejoins["cat"]
-    cut_off(trio)
-    for _ in 0..3 {
-      wait(595s)
-      expect send("cat", rejoin).contains("cat is back.")
-      cut_off(["cat"])
-    }
-
-    wait(10m)
-    expect send("cat", rejoin).contains("no seat is being kept")
-  })
-}
-
-test "only the first to come back to an empty house restarts the two minutes" with scenarios {
-  with_server(() => {
-    rejoins = start_week(quartet).rejoins
-    cut_off(quartet)
-    wait(9m)
-    _ = send("ann", rejoins["ann"])
-    expect send("ann", "skip dan\n") == too_soon_to_rank
-
-    wait(110s)
-    _ = send("bob", rejoins["bob"])
-    expect send("ann", "skip bob\n").contains("gets two minutes")
-    wait(10s)
-    expect send("ann", "skip bob\n").contains("A stand-in plays for bob")
-    expect send("ann", "skip dan\n").contains("A stand-in plays for dan")
-  })
-}
-
-test "a house is kept for the one who was cut off, after the others quit" with scenarios {
-  with_server(() => {
-    rejoins = start_week().rejoins
-    cut_off(["ann"])
-    wait(6m)  // The ten minutes only begin with the last quit.
-    for name in ["bob", "cat"] { _ = send(name, "quit\n") }
-    wait(5m)
-    expect send("ann", rejoins["ann"]).contains("Waiting for ann.\nThe chores: ")
-    expect play_on(["ann"])[0].count("Everyone points!") == 7
-  })
-}
-
-test "a house whose stand-ins finish the week is forgotten at once" with scenarios {
-  with_server(() => {
-    rejoin = start_week().rejoins["cat"]
-    for name in trio { expect send(name, "quit\n").ends_with("Goodbye.\n") }
-    expect send("cat again", rejoin).contains("no seat is being kept")
-    expect send("dan", "join flat dan\n").contains("Housemates: dan.")
   })
 }
 
@@ -349,9 +128,6 @@ test "look has the teller and your last pick, and nobody else's" with scenarios 
     expect not other.words().any(word => word == "red" or word == "blue")
   })
 }
-
-const dealt_today =
-  "Dealt today: ann has cooking, bob has laundry, cat has vacuuming, dan has ironing."
 
 test "look has your last pointing, which outlasts an outage" with scenarios {
   with_server(() => {
@@ -545,8 +321,6 @@ test "a try that races the last pick is answered before the deal, or refused aft
   })
 }
 
-const three_in_play = "Still in play: bob has laundry, cat has vacuuming, dan has ironing.\n"
-
 const circle_of_three = """
   Round 2!
       bob points at cat's vacuuming
@@ -605,27 +379,6 @@ test "with next choices, rounds follow at once, and unused choices stay secret" 
   })
 }
 
-test "only someone whose list has run out is asked, or can be skipped" with scenarios {
-  with_server(() => {
-    flat = Flat.at_pointing()
-    wait(3m)
-    expect flat.point(["cooking", "vacuuming", "cooking", "laundry"]).ends_with(three_in_play)
-    for name in trio { expect flat.news(name).contains("\n>") == (name == "cat") }
-
-    expect flat.ask("ann", "point cooking") == "Sorry, you're settled for today.\n"
-    expect flat.ask("cat", "point cooking") == "Sorry, that chore is no longer in play.\n"
-    expect flat.ask("ann", "skip {flat.player("bob")}").contains("the game is waiting for")
-    expect flat.ask("ann", "skip {flat.player("cat")}").contains("gets two minutes")
-
-    news = flat.ask("cat", "point laundry")
-    expect news.contains("""
-      A circle closes: bob -> cat -> bob.
-      Today ann does cooking, bob does vacuuming, cat does laundry, dan does ironing.
-      """)
-    expect not news.contains("Round 3")
-  })
-}
-
 test "a list can be replaced while a round waits" with scenarios {
   with_server(() => {
     flat = Flat.at_pointing()
@@ -639,20 +392,6 @@ test "a list can be replaced while a round waits" with scenarios {
     for (name, misery) in [("ann", 1), ("bob", 3), ("dan", 2)] {
       expect flat.news(name).contains("Your misery is {misery} today")
     }
-  })
-}
-
-test "replacing a list is an interruption, and doesn't restart the two minutes" with scenarios {
-  with_server(() => {
-    flat = Flat.at_pointing()
-    flat.point(["cooking", "vacuuming", "cooking", "laundry"])
-    wait(100s)
-    replies = flat.ask("bob", "{"point i\n".repeat(8)}point v")
-    expect replies.starts_with(
-      "{"You point at ironing.\n".repeat(8)}Sorry, that's too much at once."
-    )
-    wait(20s)
-    expect flat.ask("ann", "skip {flat.player("cat")}").contains("    bob points at dan's ironing")
   })
 }
 
@@ -702,22 +441,6 @@ test "an outage keeps the round, the lists and who is settled" with scenarios {
     }
 
     expect flat.ask("cat", "point i").contains(circle_of_three)
-  })
-}
-
-test "a stand-in leaves a list alone until it runs out" with scenarios {
-  with_server(() => {
-    flat = Flat.at_pointing()
-    flat.ask("bob", "point c i")
-    for name in ["bob", "cat", "dan"] { flat.ask(name, "quit") }
-    expect flat.ask("ann", "point cooking").contains("""
-      Round 2!
-          bob points at dan's ironing
-          cat points at dan's ironing
-          dan points at bob's laundry
-      A circle closes: bob -> dan -> bob.
-      Today ann does cooking, bob does ironing, cat does vacuuming, dan does laundry.
-      """)
   })
 }
 

@@ -14,6 +14,12 @@ const alphabetical: List<Str> = [
   "bins 1", "cooking 2", "dishes 3", "ironing 4", "laundry 5", "shopping 6", "toilet 7",
 ]
 
+// Those lead to this deal, and to these three being left if ann keeps cooking and nobody swaps.
+pub const dealt_today =
+  "Dealt today: ann has cooking, bob has laundry, cat has vacuuming, dan has ironing."
+
+pub const three_in_play = "Still in play: bob has laundry, cat has vacuuming, dan has ironing.\n"
+
 // There's a housemate for each ranking. It's ann's turn to write the first chore.
 pub fn Flat.at_writing(rankings: [Str] = four_rankings, house: Str = "flat") -> Flat {
   joiners = List.filled_by(rankings.size, i => "{house}p{i}")

@@ -20,6 +20,16 @@ pub const dealt_today =
 
 pub const three_in_play = "Still in play: bob has laundry, cat has vacuuming, dan has ironing.\n"
 
+// Those three then swap, if each points at their best chore in play.
+pub const circle_of_three = """
+  Round 2!
+      bob points at cat's vacuuming
+      cat points at dan's ironing
+      dan points at bob's laundry
+  A circle closes: bob -> cat -> dan -> bob.
+  Today ann does cooking, bob does vacuuming, cat does ironing, dan does laundry.
+  """
+
 // There's a housemate for each ranking. It's ann's turn to write the first chore.
 pub fn Flat.at_writing(rankings: [Str] = four_rankings, house: Str = "flat") -> Flat {
   joiners = List.filled_by(rankings.size, i => "{house}p{i}")

@@ -1,11 +1,10 @@
 // What ends a connection that hasn't joined a house, and is forgiven in one that has.
 import server/scenarios { wait, write_bytes }
 import ../main { with_server }
-import ./players { move_in, receive, send }
+import ./players { move_in, not_a_command, receive, send, start_week }
 
 with scenarios
 
-const not_a_command = "Sorry, that isn't a command. Type help to see them.\n"
 const connect_again = "Connect again, and begin with join or rejoin.\n"
 
 test "a newcomer may mistype twice, and then move in" {
@@ -14,6 +13,28 @@ test "a newcomer may mistype twice, and then move in" {
     for line in ["hello", "jion flat ann"] { expect send("ann", "{line}\n") == not_a_command }
     expect send("ann", "join flat ann\n").contains("ann moves into flat.")
     expect send("ann", "hlep\n".repeat(3)) == not_a_command.repeat(3)
+  })
+}
+
+test "someone who quit may mistype twice, rejoin, mistype again and replace their stand-in's ranking" {
+  with_server(() => {
+    rejoin = start_week().rejoins["bob"]
+    _ = send("bob", "quit\n")
+    _ = receive("bob again")
+    for line in ["hello", "hi"] { expect send("bob again", "{line}\n") == not_a_command }
+
+    reply = send("bob again", rejoin)
+    expect reply.starts_with(
+      "bob is back.\nThe chores are being ranked.\nYour misery for each chore: "
+    )
+    expect not reply.contains("\n>")
+    expect send("bob again", "hey\n") == not_a_command
+
+    _ = send("bob again", "rank v t s l i d c b\n")
+    for name in ["ann", "cat"] { _ = send(name, "rank b c d i l s t v\n") }
+    _ = receive("bob again")
+    expect send("bob again", "look\n")
+      .contains("Your misery for each chore: vacuuming 1, toilet 2, shopping 3,")
   })
 }
 
@@ -37,6 +58,19 @@ test "a housemate's typo is forgiven, but a stranger's third closes the connecti
     reply = write_bytes("stranger", "EHLO example\nMAIL FROM:<>\nDATA\njoin flat bob\n", 1s)
     expect reply.bytes().ends_with("begin with join or rejoin.\n") and reply.is_closed()
     expect receive("ann") == ""
+  })
+}
+
+test "a command with a word too many or too few is a typo, except for help" {
+  with_server(() => {
+    move_in("flat", ["ann", "bob"])
+    for line in ["quit now", "look around", "start now", "say"] {
+      expect send("ann", "{line}\n") == not_a_command
+    }
+
+    help = send("ann", "help\n")
+    expect help.starts_with("Commands:") and send("ann", "help me\n") == help
+    expect receive("bob") == ""
   })
 }
 
@@ -84,6 +118,18 @@ test "a line that's too long costs a housemate that line, and a stranger the con
 
     reply = write_bytes("stranger", "say {longest}x\njoin flat bob\n", 1s)
     expect reply.bytes().ends_with("That line was too long.\n") and reply.is_closed()
+  })
+}
+
+test "a line may end with CR LF, which isn't part of its length" {
+  with_server(() => {
+    move_in("flat", ["ann", "bob"])
+    expect send("ann", "look\r\n") == "Housemates: ann, bob.\nWaiting for 1 more.\n"
+
+    longest = "x".repeat(1020)
+    expect send("ann", "say {longest}\r\n") == "<ann> {longest}\n"
+    expect send("ann", "say {longest}x\r\n") == "Sorry, that line is too long.\n"
+    expect receive("bob") == "<ann> {longest}\n"
   })
 }
 

@@ -4,6 +4,8 @@ import server/scenarios { checkpoint, close, wait, write_bytes }
 pub const trio: List<Str> = ["ann", "bob", "cat"]
 pub const quartet: List<Str> = ["ann", "bob", "cat", "dan"]
 
+pub const not_a_command = "Sorry, that isn't a command. Type help to see them.\n"
+
 // Sends text on the named connection, which stays open, and returns what arrives within a second.
 pub fn send(connection: Str, text: Str) -> Text {
   write_bytes(connection, text, 1s).bytes().utf8_lossy()

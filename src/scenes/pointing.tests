@@ -150,3 +150,13 @@ test "a point with the word to leaves the earlier list, and t or toi is the toil
     }
   })
 }
+
+test "a list with two faults gets one reason" {
+  with_server(() => {
+    flat = Flat.at_pointing()
+    expect flat.ask("bob", "point mop to") == leave_it_out
+    expect flat.ask("bob", "point bins mop") == "Sorry, that isn't one of the chores.\n"
+    expect flat.ask("bob", "point l bins") == "Sorry, nobody was dealt that chore today.\n"
+    expect flat.ask("ann", "point c i") == "Sorry, you ranked that chore worse than your own.\n"
+  })
+}

@@ -3,7 +3,7 @@ import tasks
 import server/scenarios { close, wait, write_bytes }
 import ../main { with_server }
 import ./flat { circle_of_three, dealt_today, Flat, three_in_play }
-import ./players { cut_off, play_on, quartet, receive, send, start_week, trio }
+import ./players { cut_off, move_in, play_on, quartet, receive, send, start_week, trio }
 
 with scenarios
 
@@ -39,6 +39,20 @@ test "a key only opens the seat that it was given for" {
     expect welcome.contains("rejoin barn cat") and not welcome.contains(key)
     expect send("other cat", rejoin) == "Sorry, you're already in a house.\n"
     expect receive("cat") == "" and receive("ann") == ""
+  })
+}
+
+test "rejoining before the week takes the seat, and ends its old connection" {
+  with_server(() => {
+    rejoins = move_in("flat", ["ann", "bob"])
+    _ = receive("ann again")
+    expect send("ann again", rejoins[0])
+      == "ann is back.\nHousemates: ann, bob.\nWaiting for 1 more.\n"
+    expect receive("bob") == "ann is back.\n"
+
+    first = write_bytes("ann", "", 1s)
+    expect first.bytes().utf8_lossy() == "You have rejoined on another connection.\n"
+    expect first.is_closed()
   })
 }
 

@@ -3,11 +3,20 @@ import server/scenarios { checkpoint, close, wait }
 import ../chores { Chore }
 import ../main { with_server }
 import ./flat { Flat, three_in_play }
-import ./players { cut_off, play_on, quartet, receive, send, start_week, trio }
+import ./players { cut_off, move_in, play_on, quartet, receive, send, start_week, trio }
 
 with scenarios
 
+const not_awaited = "Sorry, type skip NAME, for someone that the game is waiting for.\n"
 const too_soon_to_rank = "Sorry, everyone gets two minutes to rank, even if they're cut off.\n"
+
+test "nobody can be skipped before the week" {
+  with_server(() => {
+    move_in("flat", ["ann", "bob"])
+    expect send("ann", "skip bob\n") == not_awaited
+    expect receive("bob") == ""
+  })
+}
 
 test "a connected housemate gets two minutes, and can take over again" {
   with_server(() => {
@@ -61,6 +70,19 @@ test "someone who's cut off before ranking can be skipped after two minutes" {
     expect send("ann", "skip bob\n") == too_soon_to_rank
     wait(121s - Duration.from_ms(checkpoint().at - started_at))
     expect send("ann", "skip bob\n").contains("bob has ranked the chores.\n\n=== Monday ===")
+  })
+}
+
+test "someone who ranked before being cut off isn't awaited, and so can't be skipped" {
+  with_server(() => {
+    start_week()
+    _ = send("bob", "rank b c d i l s t v\n")
+    _ = receive("ann")
+    cut_off(["bob"])
+    expect receive("ann")
+      == "bob has lost their connection. Wait for them to rejoin, or skip them.\n"
+    expect send("ann", "skip bob\n") == not_awaited
+    expect send("ann", "skip cat\n") == too_soon_to_rank
   })
 }
 

@@ -2,6 +2,7 @@
 import tasks
 import server/scenarios
 import ../main { with_server }
+import ./flat { Flat }
 import ./players { move_in, play_on, send, trio }
 
 with scenarios
@@ -37,5 +38,17 @@ test "when all start and rank at once, there's one week and one Monday" {
     }
 
     expect replies.count(reply => reply.contains("> Your turn")) == 1
+  })
+}
+
+test "a week can't be started twice, and a writing needs your turn, a blank flap and a free chore" {
+  with_server(() => {
+    flat = Flat.at_writing()
+    expect flat.ask("ann", "start") == "Sorry, that house is in the middle of a week.\n"
+    expect flat.ask("ann", "write bins, 1") == "You write bins under flap 1.\n"
+    expect flat.ask("bob", "write bins 1") == "Sorry, that flap already has a chore under it.\n"
+    expect flat.ask("bob", "write bins 2") == "Sorry, that chore is already under a flap.\n"
+    expect flat.ask("bob", "write mop 9") == "Sorry, that isn't one of the chores.\n"
+    expect flat.ask("ann", "write bins 1") == "Sorry, it isn't your turn to write.\n"
   })
 }

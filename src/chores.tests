@@ -1,3 +1,5 @@
+pub fn ranking_of(order: [Chore]) -> Ranking { Ranking.of(order) else panic("that's every chore") }
+
 expect Chore.all.size == chore_count
 
 test "one letter is enough to name a chore" {
@@ -5,7 +7,7 @@ test "one letter is enough to name a chore" {
 }
 
 test "misery runs from 1 for the first chore to 8 for the last" {
-  ranking = Ranking.of(Chore.all.reversed()) else panic("that's every chore")
+  ranking = ranking_of(Chore.all.reversed())
   expect Chore.all.map(chore => ranking.misery(chore)) == [8, 7, 6, 5, 4, 3, 2, 1]
 }
 

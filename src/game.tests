@@ -1,6 +1,5 @@
 import random
-
-fn ranking_of(order: [Chore]) -> Ranking { Ranking.of(order) else panic("that's every chore") }
+import ./chores { ranking_of }
 
 // Seat 1 hates what the others love. It's Monday, and nothing has been written.
 fn ranked_game() -> Game {

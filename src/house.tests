@@ -1,4 +1,4 @@
-import ./chores { Chore, Ranking }
+import ./chores { Chore, Ranking, ranking_of }
 import ./rounds { Board }
 import ./teller { Teller, Writing }
 
@@ -19,7 +19,7 @@ test "look names everyone who is awaited, and only prompts you if you are" {
   house.act(client, :look, now)
   expect house.heard_by(client).contains("Waiting for {first}, {second}, {third}.\nThe chores: ")
 
-  house.act(client, :play(:rank(Ranking.of(Chore.all) else panic("that's every chore"))), now)
+  house.act(client, :play(:rank(ranking_of(Chore.all))), now)
   house.act(client, :look, now)
   expect house.heard_by(client).ends_with("Waiting for {first}, {third}.")
 }
@@ -72,7 +72,7 @@ test "unless you quit, nobody ranks for you until you've had two minutes" (
     house.act(0, :start, now)
   }
 
-  ranking = Ranking.of(Chore.all) else panic("that's every chore")
+  ranking = ranking_of(Chore.all)
   var since = now, unranked: List<Int> = [0, 1, 2]
   for (seat, doing) in steps {
     client = house.client_at(seat)
@@ -143,7 +143,7 @@ test "the flap that you're told may be your stand-in's, or the eighth that was w
 // All rank alike, and Monday's chores have been dealt.
 fn house_at_pointing(size: HouseSize, seed: Int, now: MonotonicTime) -> House {
   var house = started_house(size, seed, now), rng = random.new(seed)
-  ranking = Ranking.of(Chore.all) else panic("that's every chore")
+  ranking = ranking_of(Chore.all)
   for client in 0..size { house.act(client, :play(:rank(ranking)), now) }
   while house.game is some(game) and game.phase is not :pointing(_) {
     seat = game.awaited_seats()[0]
@@ -271,7 +271,7 @@ fn Twins.step_out(edit self, seat: Int) {
 fn Twins.any_ranking(edit self) -> Ranking {
   var order = copy Chore.all[..]
   @rng.shuffle(edit order)
-  Ranking.of(order) else panic("that's every chore")
+  ranking_of(order)
 }
 
 fn Twins.any_pick(edit self) -> Pick {

@@ -1,8 +1,7 @@
+import ./chores { ranking_of }
 import ./teller { Writing }
 
 const names: List<Text> = ["ann", "bob", "zoë"]
-
-fn ranking_of(order: [Chore]) -> Ranking { Ranking.of(order) else panic("that's every chore") }
 
 // ann is dealt vacuuming, bob bins and zoë ironing. Then ann and bob swap.
 fn monday() -> List<(Int, Move)> {

@@ -1,4 +1,5 @@
 import random
+import ./chores { ranking_of }
 
 type Housemates = Int where 3 <= it <= 8
 
@@ -8,8 +9,6 @@ fn chores_of(initials: Str) -> List<Chore> {
     Chore.all.first_where(chore => chore.name.starts_with(initial)) else panic("it's an initial")
   })
 }
-
-fn ranking_of(order: [Chore]) -> Ranking { Ranking.of(order) else panic("that's every chore") }
 
 // The four seats are dealt cooking, laundry, vacuuming and ironing.
 fn monday() -> Pointing {

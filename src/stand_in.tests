@@ -1,7 +1,9 @@
+import ./chores { ranking_of }
+
 // It's Monday, and seat 0 has written dishes under flap 1.
 fn after_first_writing() -> Game {
   var game = Game(3)
-  ranking = Ranking.of(Chore.all) else panic("that's every chore")
+  ranking = ranking_of(Chore.all)
   for seat in 0..3 { _ = game.play(seat, :rank(ranking)) }
   _ = game.play(0, :write(Writing { flap: 1, chore: :dishes }))
   game

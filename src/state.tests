@@ -1,4 +1,4 @@
-import ./chores { Chore, Ranking }
+import ./chores { Chore, ranking_of }
 import ./commands
 import ./game { Move }
 import ./teller { Pick, Writing }
@@ -180,7 +180,7 @@ test "in 300 houses, a listener hears the whole week when seven quit at the same
 fn State.move_if_awaited(edit self, client: Int, word: Str) {
   var tx = Tx.for_test(), moves: List<Move> = [:pick(Pick { word, number: 1 })]
   if @houses.at("flat").is_interruption(client, :play(moves[0])) { return }
-  moves.push(:rank(Ranking.of(Chore.all) else panic("that's every chore")))
+  moves.push(:rank(ranking_of(Chore.all)))
   for chore in Chore.all {
     moves.push(:point([chore]))
     for flap in 1..=8 { moves.push(:write(Writing { flap, chore })) }

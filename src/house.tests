@@ -11,6 +11,28 @@ fn started_house(size: HouseSize, seed: Int, now: MonotonicTime) -> House {
   house
 }
 
+// This works even while that client is cut off.
+fn House.client_at(self, seat: Int) -> Int {
+  @members[seat].key.to_int() else panic("it's a number")
+}
+
+fn House.come_back(edit self, seat: Int, now: MonotonicTime) {
+  client = @client_at(seat)
+  _ = @rejoin(client, "{client}", "{client}", now)
+}
+
+// Returns what this client has been told, and drops everyone else's notices. It leaves out the
+// standings, since the totals are no secret once the week is over.
+fn House.heard_by(edit self, client: Int) -> Text {
+  notices = @take_notices().filter(notice => notice.client == client)
+  notices.map(notice => Text(notice.text.cut_text("=== The week's misery").0)).join("\n")
+}
+
+fn House.board(self) -> Board {
+  :pointing(pointing) = (@game else panic("it's under way")).phase else panic("it's time to point")
+  pointing.board
+}
+
 test "look names everyone who is awaited, and only prompts you if you are" {
   now = Clock.monotonic()
   var house = started_house(3, 1, now)
@@ -154,11 +176,6 @@ fn house_at_pointing(size: HouseSize, seed: Int, now: MonotonicTime) -> House {
   house
 }
 
-fn House.board(self) -> Board {
-  :pointing(pointing) = (@game else panic("it's under way")).phase else panic("it's time to point")
-  pointing.board
-}
-
 test "eight who rank alike and list all their choices play seven rounds at once" (seed: Int) {
   now = Clock.monotonic()
   var house = house_at_pointing(8, seed, now)
@@ -190,21 +207,6 @@ fn Twins.new(size: HouseSize, seed: Int) -> Twins {
 }
 
 fn Twins.game(self, world: Int) -> read Game { @houses[world].game else panic("it's under way") }
-
-fn House.client_at(self, seat: Int) -> Int {
-  @members[seat].key.to_int() else panic("it's a number")
-}
-
-fn House.come_back(edit self, seat: Int, now: MonotonicTime) {
-  client = @client_at(seat)
-  _ = @rejoin(client, "{client}", "{client}", now)
-}
-
-// The week's totals are no secret once it's over.
-fn House.heard_by(edit self, client: Int) -> Text {
-  notices = @take_notices().filter(notice => notice.client == client)
-  notices.map(notice => Text(notice.text.cut_text("=== The week's misery").0)).join("\n")
-}
 
 // What this seat would be told if it rejoined, looked or tried anything else just now.
 fn House.probe(self, seat: Int, moves: [Move], tried: Pick, now: MonotonicTime) -> List<Text> {

@@ -3,10 +3,40 @@ import ./commands
 import ./game { Move }
 import ./teller { Pick, Writing }
 
-type Person = Int where 0 <= it < 5
-type Deed = join | rejoin | quit | drop | start | look | skip(Person) | sleep | guess(Int) | say
+const longest_remark = "x".repeat(1020)
 
-const guesses = [
+// Eight names that take nearly as many bytes as any of this length can.
+fn long_names(length: Int = 20) -> List<Text> {
+  List.filled_by(8, i => "\u{20000}".repeat(length - 1) + "{i}")
+}
+
+// Each joins the flat on a new connection. Returns their clients.
+fn State.move_in(edit self, names: [Text]) -> List<Int> fails Refusal {
+  var tx = Tx.for_test()
+  clients = names.map(_ => @connect())
+  for i, client in clients { @join(edit tx, client, "flat", names[i]) }
+  clients
+}
+
+// Eight start a week, and the first is skipped after two minutes. Returns their clients.
+fn State.skip_first_of_eight(edit self, names: [Text]) -> List<Int> fails Refusal {
+  var tx = Tx.for_test()
+  clients = @move_in(names)
+  @act(edit tx, clients[0], :start)
+  _ = tasks.sleep(2m)
+  @act(edit tx, clients[1], :skip(names[0]))
+  clients
+}
+
+fn State.rank_alphabetically(edit self, client: Int) fails Refusal {
+  var tx = Tx.for_test()
+  @act(edit tx, client, :play(:rank(ranking_of(Chore.all))))
+}
+
+type Person = Int where 0 <= it < 5
+type Deed = join | rejoin | quit | drop | start | look | skip(Person) | sleep | move(Int) | say
+
+const move_lines = [
   "rank b c d i l s t v",
   "write b 1",
   "write t 8",
@@ -25,11 +55,12 @@ fn State.attempt(edit self, client: Int, name: Str, key: Str, deed: Deed) fails 
     :drop => @dismiss(edit tx, client, "")
     :start => @act(edit tx, client, :start)
     :look => @act(edit tx, client, :look)
-    :say => @act(edit tx, client, :say("x".repeat(1020)))
+    :say => @act(edit tx, client, :say(longest_remark))
     :skip(other) => @act(edit tx, client, :skip("p{other}"))
     :sleep => _ = tasks.sleep(2m)
-    :guess(n) => {
-      :act(action) = commands.parse(guesses[n.floor_mod(guesses.size)]) else panic("it's a move")
+    :move(n) => {
+      line = move_lines[n.floor_mod(move_lines.size)]
+      :act(action) = commands.parse(line) else panic("it's a move")
       @act(edit tx, client, action)
     }
   }
@@ -105,16 +136,12 @@ test "nothing that's repeated can flood a housemate" (
 
 test "seven who say all that they may at once don't cut off the eighth" {
   var state = State {}, tx = Tx.for_test()
-  clients = List.filled_by(8, _ => state.connect())
-  for i, client in clients {
-    state.join(edit tx, client, "flat", "\u{20000}".repeat(19) + "{i}")
-  }
-
+  clients = state.move_in(long_names())
   _ = tasks.sleep(1m)
   _ = state.take_outbox(clients[0])
   for client in clients[1..] {
-    for _ in 0..8 { state.attempt(client, "", "", :say) }
-    expect state.attempt(client, "", "", :say) fails :too_fast
+    for _ in 0..8 { state.act(edit tx, client, :say(longest_remark)) }
+    expect state.act(edit tx, client, :say(longest_remark)) fails :too_fast
   }
 
   expect not state.take_outbox(clients[0]).is_last
@@ -123,33 +150,17 @@ test "seven who say all that they may at once don't cut off the eighth" {
 // Ranking alike makes the most rounds, and these are the longest names.
 test "a skipped housemate hears all of a week that stand-ins finish at once" {
   var state = State {}, tx = Tx.for_test()
-  names = List.filled_by(8, i => "\u{20000}".repeat(19) + "{i}")
-  clients = names.map(_ => state.connect())
-  for i, client in clients { state.join(edit tx, client, "flat", names[i]) }
-  state.attempt(clients[0], "", "", :start)
-  for client in clients[1..] { state.attempt(client, "", "", :guess(0)) }
-  _ = tasks.sleep(2m)
-  state.act(edit tx, clients[1], :skip(names[0]))
+  clients = state.skip_first_of_eight(long_names())
+  for client in clients[1..] { state.rank_alphabetically(client) }
   for client in clients[1..] {
     expect not state.take_outbox(clients[0]).is_last
     state.quit(edit tx, client)
   }
 
-  state.attempt(clients[0], "", "", :say)
+  state.act(edit tx, clients[0], :say(longest_remark))
   outbox = state.take_outbox(clients[0])
   expect outbox.text.size > max_outbox_size and not outbox.is_last
   expect outbox.text.contains("The week's misery")
-}
-
-// Eight start a week, and the first is skipped after two minutes. Returns their clients.
-fn State.skip_first_of_eight(edit self, names: [Text]) -> List<Int> fails Refusal {
-  var tx = Tx.for_test()
-  clients = names.map(_ => @connect())
-  for i, client in clients { @join(edit tx, client, "flat", names[i]) }
-  @act(edit tx, clients[0], :start)
-  _ = tasks.sleep(2m)
-  @act(edit tx, clients[1], :skip(names[0]))
-  clients
 }
 
 fn State.expect_whole_week(edit self, listener: Int, name: Str, heard_before: Str) fails Refusal {
@@ -158,7 +169,8 @@ fn State.expect_whole_week(edit self, listener: Int, name: Str, heard_before: St
   heard = "{heard_before}{outbox.text}"
   expect heard.count("\nToday ") == 7 and heard.count("=== The week's misery ===") == 1
 
-  @attempt(listener, "", "", :look)
+  var tx = Tx.for_test()
+  @act(edit tx, listener, :look)
   expect @take_outbox(listener).text.contains("Housemates: {name}.\nWaiting for 2 more.\n")
 }
 
@@ -209,7 +221,7 @@ test "a listener who keeps up hears all of any week that stand-ins finish" (
 ) {
   set_time_limit(120s)
   var state = State {}, tx = Tx.for_test(), heard = ""
-  names = List.filled_by(8, i => "\u{20000}".repeat(name_length - 1) + "{i}")
+  names = long_names(name_length)
   clients = state.skip_first_of_eight(names)
   word = "w".repeat(word_length)
   for _ in 0..turns {
@@ -223,7 +235,7 @@ test "a listener who keeps up hears all of any week that stand-ins finish" (
 
     // Once the week is over, each takes over the seat and the allowance of the last to quit.
     for _ in 0..remarks {
-      state.attempt(client, "", "", :say) catch :too_fast { break }
+      state.act(edit tx, client, :say(longest_remark)) catch :too_fast { break }
     }
 
     state.quit(edit tx, client)
@@ -292,7 +304,7 @@ type Visit =
   | sleep_5m
   | sleep_1ms_short_of_5m
 
-// What the ticket says of one house. Its week never ends, since nobody moves.
+// What the model knows of one house. Its week never ends, since nobody moves.
 data ModelHouse { keys: List<Text>, clients: List<Int?>, emptied_at: MonotonicTime }
 
 // A state beside a plain model of it, with room for two empty houses. `empty` is oldest first.
@@ -389,18 +401,17 @@ test "one week's moves aren't counted, but a second week's are, like any other n
 
 test "a client that stops reading is cut off by changed moves, or by a second week" {
   var state = State {}, tx = Tx.for_test()
-  names = List.filled_by(8, i => "\u{20000}".repeat(19) + "{i}")
+  names = long_names()
   clients = state.skip_first_of_eight(names)
   if each(true, false) {
     for _ in 0..1000 {
       _ = tasks.sleep(1s)
-      state.attempt(clients[1], "", "", :guess(0))
+      state.rank_alphabetically(clients[1])
     }
   } else {
     for client in clients[1..] { state.quit(edit tx, client) }
     expect not state.clients.at(clients[0]).outbox.is_last
-    others = names[1..].map(_ => state.connect())
-    for i, client in others { state.join(edit tx, client, "flat", names[i + 1]) }
+    others = state.move_in(names[1..])
     state.act(edit tx, others[0], :start)
     _ = tasks.sleep(2m)
     state.act(edit tx, others[0], :skip(names[0]))

@@ -6,11 +6,13 @@ It has to wait out two real minutes, so the gate doesn't run it. After `stet bui
     PROGRAM=tmp/main PORT=7777 slow/listeners.py
 """
 import asyncio
-import os
+import pathlib
 import resource
-import subprocess
+import sys
 
-PORT = int(os.environ["PORT"])
+sys.path.insert(0, str(pathlib.Path(__file__).resolve().parent.parent / "test"))
+from server import PORT, running_server
+
 HOUSES = 300
 NAMES = [letter * 20 for letter in "一丁丂七丄丅丆万"]
 
@@ -56,12 +58,5 @@ async def play_houses():
 
 _, max_files = resource.getrlimit(resource.RLIMIT_NOFILE)
 resource.setrlimit(resource.RLIMIT_NOFILE, (max_files, max_files))
-command = [os.environ["PROGRAM"], "--listen", f"127.0.0.1:{PORT}"]
-with subprocess.Popen(command, stdout=subprocess.PIPE) as server:
-    try:
-        assert server.stdout.readline().startswith(b"listening"), "the server didn't start"
-        asyncio.run(play_houses())
-        server.terminate()
-        assert server.wait(10) == 0, "the server didn't stop cleanly"
-    finally:
-        server.kill()
+with running_server():
+    asyncio.run(play_houses())

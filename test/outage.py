@@ -2,14 +2,12 @@
 """Empties 1,001 of the fullest houses on the built server, one after another.
 
 Each has the longest names, and is cut off with seven of the longest picks in.
-The test runner gives the program's path in PROGRAM, and a free port in PORT.
 """
-import os
 import re
 import socket
-import subprocess
 
-PORT = int(os.environ["PORT"])
+from server import PORT, running_server
+
 HOUSES = 1001
 NAMES = [letter * 20 for letter in "abcdefgh"]
 LONGEST_WORD = "w" * (1024 - len("pick  8"))
@@ -72,12 +70,5 @@ def check_houses():
         client.hang_up()
 
 
-command = [os.environ["PROGRAM"], "--listen", f"127.0.0.1:{PORT}"]
-with subprocess.Popen(command, stdout=subprocess.PIPE) as server:
-    try:
-        assert server.stdout.readline().startswith(b"listening"), "the server didn't start"
-        check_houses()
-        server.terminate()
-        assert server.wait(10) == 0, "the server didn't stop cleanly"
-    finally:
-        server.kill()
+with running_server():
+    check_houses()

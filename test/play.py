@@ -2,15 +2,13 @@
 """Plays whole weeks in many houses at once on the built server, over real sockets.
 
 Each player checks the game's rules against nothing but the lines that it's sent.
-The test runner gives the program's path in PROGRAM, and a free port in PORT.
 """
 import asyncio
-import os
 import random
 import re
-import subprocess
 
-PORT = int(os.environ["PORT"])
+from server import PORT, running_server
+
 HOUSES = 50
 MAX_LINE = 1024
 CHORES = "bins cooking dishes ironing laundry shopping toilet vacuuming".split()
@@ -148,12 +146,5 @@ async def play_houses():
     await asyncio.wait_for(asyncio.gather(*(player.play() for player in players)), 50)
 
 
-command = [os.environ["PROGRAM"], "--listen", f"127.0.0.1:{PORT}"]
-with subprocess.Popen(command, stdout=subprocess.PIPE) as server:
-    try:
-        assert server.stdout.readline().startswith(b"listening"), "the server didn't start"
-        asyncio.run(play_houses())
-        server.terminate()
-        assert server.wait(10) == 0, "the server didn't stop cleanly"
-    finally:
-        server.kill()
+with running_server():
+    asyncio.run(play_houses())

@@ -3,7 +3,7 @@ import random
 import rate_limit { Bucket, BucketLimit }
 import sha256
 import ./commands { Action }
-import ./game { Game, HouseSize, max_housemates, min_housemates, Move }
+import ./game { Event, Game, HouseSize, max_housemates, min_housemates, Move }
 import ./narration { look_alike, same_own_move, View }
 import ./refusal { Refusal }
 import ./stand_in
@@ -16,9 +16,12 @@ const time_to_return = 10m  // An empty house keeps its week for this long.
 // seats at once can't fill the eighth's outbox.
 const interruption_limit = BucketLimit { n: 1, per: 1s, burst: 8 }
 
-// A line or several for one connection. News of a move that the game was waiting for has the number
-// of its `week`. A week only has so much of that, whereas anything else might be repeated.
-pub data Notice { client: Int, text: Text, week: Int? = none }
+// Whether a notice counts toward the limit on a client's backlog. News of a move that the game was
+// waiting for is exempt, since a week only has so much of that. Anything else might be repeated.
+pub type BacklogLimit = applies | exempt(week: Int)
+
+// A line or several for one connection.
+pub data Notice { client: Int, text: Text, limit: BacklogLimit = :applies }
 
 // A member with no client has lost their connection in the middle of a week. The key lets them
 // back in.
@@ -265,13 +268,10 @@ fn House.play(edit self, seat: Int, move: Move, now: MonotonicTime) fails Refusa
 // Returns true if the turn or the phase has changed, so that there's a new move to ask for.
 fn House.make_move(edit self, seat: Int, move: Move) -> Bool fails Refusal {
   edit game = @game else fail Refusal.not_started
-  week = if game.is_waiting_for(seat) { some(@weeks_started) } else { none }
+  limit: BacklogLimit = if game.is_waiting_for(seat) { :exempt(@weeks_started) } else { :applies }
   events = game.play(seat, move)
   is_over = game.phase is :over
-  for listener in 0..@members.size {
-    @tell(listener, events.map(event => @view(listener).describe(event)).join("\n"), week)
-  }
-
+  @announce(events, limit)
   if is_over { @end_week() }
   move is :write(_) or events.size > 1
 }
@@ -360,10 +360,22 @@ fn House.seat_of(self, client: Int) -> Int {
   @members.find_where(member => member.client == client) else panic("the client is a member")
 }
 
-fn House.tell(edit self, seat: Int, text: Str, week: Int? = none) {
-  if @members[seat].client is some(client) { @notices.push(Notice { client, text, week }) }
+fn House.tell(edit self, seat: Int, text: Str) {
+  if @members[seat].client is some(client) { @notices.push(Notice { client, text }) }
 }
 
 fn House.tell_everyone(edit self, text: Str) {
   for seat in 0..@members.size { @tell(seat, text) }
+}
+
+// Tells everyone what came of a move, each as it's seen from their own seat.
+fn House.announce(edit self, events: [Event], limit: BacklogLimit) {
+  // Everyone's totals are secret until then.
+  proved require if events.has(:week_ended) { @game is some(game) and game.phase is :over }
+
+  for seat in 0..@members.size {
+    client = @members[seat].client else continue
+    text = events.map(event => @view(seat).describe(event)).join("\n")
+    @notices.push(Notice { client, text, limit })
+  }
 }

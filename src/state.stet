@@ -5,39 +5,13 @@ import shared_state { KeyQueue, SharedState, Table, Tx, Visitor }
 import tasks
 import ./commands { Action }
 import ./house { House }
+import ./outbox { Outbox }
 import ./refusal { Refusal }
 
-pub const max_outbox_size = 64 << 10  // A client that falls further behind is disconnected.
 const max_empty_houses = 1000
 const output_added = tasks.Notify.new()
 
 pub shared port Shared = SharedState<State>
-
-pub data Outbox {
-  text: Text = "",
-  is_last: Bool = false,  // If this is set, the connection ends once the text has been sent.
-  week: Int? = none,      // the first week whose moves the text tells of
-  counted: Int = 0,       // the size of the text, without that week's moves
-}
-
-// Stand-ins can play a whole week at once, which no client could keep up with. So one week's moves
-// don't count toward the limit. A second week's do, or a slow client's outbox could grow for ever.
-fn Outbox.add(edit self, text: Str, week: Int?) {
-  // However long that week's news is, it's all kept, and leaves as much room as there was.
-  claim if not old @is_last and week is not none and (old @week is none or old @week == week) {
-    not @is_last and @text == old @text + text + "\n" and @counted == old @counted
-  }
-
-  if @is_last { return }
-  @week = @week else week
-  if week is none or week != @week {
-    @is_last = @counted + text.size > max_outbox_size
-    @counted += text.size + 1
-  }
-
-  @text.add(if @is_last { "You fell too far behind." } else { text })
-  @text.add("\n")
-}
 
 data Client { house: Text? = none, outbox: Outbox = Outbox {} }
 
@@ -158,8 +132,8 @@ pub fn State.take_outbox(edit self, client: Int) -> Outbox {
   replace(edit @clients.at_to_edit(client).outbox, Outbox {})
 }
 
-pub fn State.tell(edit self, edit tx: Tx, client: Int, text: Str, week: Int? = none) {
-  @clients.at_to_edit(client).outbox.add(text, week)
+pub fn State.tell(edit self, edit tx: Tx, client: Int, text: Str) {
+  @clients.at_to_edit(client).outbox.add(text)
   tx.wake_all(output_for(client))
 }
 
@@ -171,6 +145,12 @@ pub fn State.dismiss(edit self, edit tx: Tx, client: Int, text: Str) {
 
 fn State.deliver(edit self, edit tx: Tx, house_name: Str) {
   for notice in @houses.at_to_edit(house_name).take_notices() {
-    @tell(edit tx, notice.client, notice.text, notice.week)
+    edit client = @clients.at_to_edit(notice.client)
+    match notice.limit {
+      :applies => client.outbox.add(notice.text)
+      :exempt(week) => client.outbox.add_exempt(notice.text, week)
+    }
+
+    tx.wake_all(output_for(notice.client))
   }
 }

@@ -1,6 +1,7 @@
 import ./chores { Chore, ranking_of }
 import ./commands
 import ./game { Move }
+import ./outbox { max_backlog }
 import ./teller { Pick, Writing }
 
 const longest_remark = "x".repeat(1020)
@@ -131,7 +132,7 @@ test "nothing that's repeated can flood a housemate" (
   }
 
   // There may be seven doing it.
-  expect 7 * total <= max_outbox_size
+  expect 7 * total <= max_backlog
 }
 
 test "seven who say all that they may at once don't cut off the eighth" {
@@ -159,7 +160,7 @@ test "a skipped housemate hears all of a week that stand-ins finish at once" {
 
   state.act(edit tx, clients[0], :say(longest_remark))
   outbox = state.take_outbox(clients[0])
-  expect outbox.text.size > max_outbox_size and not outbox.is_last
+  expect outbox.text.size > max_backlog and not outbox.is_last
   expect outbox.text.contains("The week's misery")
 }
 
@@ -386,17 +387,7 @@ test "a client that stops reading is cut off, and its outbox stops growing" {
   for _ in 0..100 { state.tell(edit tx, client, "x".repeat(1000)) }
   outbox = state.take_outbox(client)
   expect outbox.is_last and outbox.text.ends_with("x\nYou fell too far behind.\n")
-  expect outbox.text.size < max_outbox_size + 100
-}
-
-test "one week's moves aren't counted, but a second week's are, like any other news" {
-  var state = State {}, tx = Tx.for_test()
-  client = state.connect()
-  for _ in 0..3 { state.tell(edit tx, client, "x".repeat(50_000), week: 1) }
-  week: Int? = each(none, some(2))
-  (count, size, is_last) = each((65, 1000, false), (66, 1000, true), (1, 100_000, true))
-  for _ in 0..count { state.tell(edit tx, client, "x".repeat(size), week) }
-  expect state.take_outbox(client).is_last == is_last
+  expect outbox.text.size < max_backlog + 100
 }
 
 test "a client that stops reading is cut off by changed moves, or by a second week" {

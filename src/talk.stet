@@ -4,8 +4,9 @@ import shared_state { Tx }
 import tasks
 import server/listener
 import ./commands { Command }
+import ./outbox { max_backlog }
 import ./refusal { Refusal }
-import ./state { max_outbox_size, output_for, Shared, State }
+import ./state { output_for, Shared, State }
 
 const max_line_size = 1024
 const max_typos = 2  // Before joining, one more line that isn't a command ends the connection.
@@ -20,7 +21,9 @@ pub const options: listener.Options = listener.Options {
   read_timeout: 5m,
   shutdown_timeout: 4s,
   files_per_connection: 0,
-  memory_per_connection: 2 * max_outbox_size,  // One outbox is being sent while the next fills.
+  // The listener works out how many connections fit from this estimate: one backlog being sent
+  // while the next builds up. It isn't a bound, since each outbox may also hold a week's moves.
+  memory_per_connection: 2 * max_backlog,
   limits: tasks.Limits { cpu: :per_slice(10s), memory: 4 << 20 },
 }
 

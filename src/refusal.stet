@@ -2,7 +2,6 @@
 // out.
 pub table Refusal | message: Str {
   unknown_command | "that isn't a command. Type help to see them."
-  too_many_typos  | "that isn't a command."
   too_long        | "that line is too long."
   unprintable     | "a line has to be plain UTF-8 text."
   join_usage      | "type join HOUSE NAME, each a word of up to 20 letters or digits."

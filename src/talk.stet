@@ -4,12 +4,12 @@ import shared_state { Tx }
 import tasks
 import server/listener
 import ./commands { Command }
+import ./newcomer { max_silence, Newcomer, Verdict }
 import ./outbox { max_backlog }
 import ./refusal { Refusal }
 import ./state { output_for, Shared, State }
 
 const max_line_size = 1024
-const max_typos = 2  // Before joining, one more line that isn't a command ends the connection.
 
 const greeting = """
   Welcome to The Chore Fortune Teller.
@@ -17,7 +17,7 @@ const greeting = """
   """
 
 pub const options: listener.Options = listener.Options {
-  idle_timeout: 5m,
+  idle_timeout: max_silence,
   read_timeout: 5m,
   shutdown_timeout: 4s,
   files_per_connection: 0,
@@ -37,7 +37,7 @@ fn disconnect(client: Int) {
 pub fn handle_connection(edit connection: listener.Connection) {
   session = Session { client: shared_state.change(Shared, (state, _) => state.connect()) }
   connection.send("{greeting}\n")
-  var typos = 0
+  var newcomer = Newcomer()
   loop {
     outbox = shared_state.change(Shared, (state, _) => state.take_outbox(session.client))
     connection.send(outbox.text)
@@ -48,24 +48,22 @@ pub fn handle_connection(edit connection: listener.Connection) {
     if is_housemate { connection.idle_timeout = forever }
 
     connection.mark_idle()
-    line = next_line(edit connection, session.client) catch :too_long {
-      if not is_housemate { fail listener.EndReason.too_long }
-      connection.skip_line()
-      refuse(session.client, :too_long, is_housemate)
-      continue
-    }
-
-    if line is some(typed) {
+    serve_next_line(edit connection, session.client) catch Refusal(refusal) {
+      verdict = if is_housemate { Verdict.may_stay } else { newcomer.judge(refusal) }
+      if refusal is :too_long and verdict is :may_stay { connection.skip_line() }
       shared_state.change(Shared, (state, tx) => {
-        run_command(edit state, edit tx, session.client, commands.parse(typed))
-      }) catch refusal {
-        is_typo = not is_housemate and refusal is :unknown_command
-        if is_typo { typos += 1 }
-        reason = if is_typo and typos > max_typos { Refusal.too_many_typos } else { refusal }
-        refuse(session.client, reason, is_housemate)
-      }
+        redo_upkeep(edit state, edit tx, session.client)
+        refuse(edit state, edit tx, session.client, refusal, verdict)
+      })
     }
   }
+}
+
+// Reads a line and carries it out, unless there's something to send first.
+fn serve_next_line(edit connection: listener.Connection, client: Int) {
+  line = next_line(edit connection, client) catch :too_long { fail Refusal.too_long }
+  command = commands.parse(line else return)
+  shared_state.change(Shared, (state, tx) => run_command(edit state, edit tx, client, command))
 }
 
 // Returns none if there's something to send first.
@@ -75,22 +73,6 @@ fn next_line(edit connection: listener.Connection, client: Int) -> List<u8>? {
     output_for(client),
     () => shared_state.read(Shared, state => state.has_output(client)),
   )
-}
-
-// Anyone may mistype, but a stranger may be speaking some other protocol, or guessing keys.
-fn refuse(client: Int, refusal: Refusal, is_housemate: Bool) {
-  is_last = not is_housemate and refusal is :too_many_typos | :unprintable | :no_such_seat
-  shared_state.change(Shared, (state, tx) => {
-    // The refusal undid all that run_command did, but the client was still heard from.
-    state.hear_from(edit tx, client)
-    state.tell(edit tx, client, "Sorry, {refusal.message}")
-    if is_last {
-      state.dismiss(edit tx, client, "Connect again, and begin with join or rejoin.")
-    }
-
-    // This was undone too, and every refused join would otherwise repeat the work.
-    state.forget_old_houses()
-  })
 }
 
 fn run_command(edit state: State, edit tx: Tx, client: Int, command: Command) fails Refusal {
@@ -105,13 +87,27 @@ fn run_command(edit state: State, edit tx: Tx, client: Int, command: Command) fa
   }
 }
 
+// A refusal undoes all that run_command did, including two things that should last. Any line stops
+// the client's stand-in, and every refused join would otherwise forget the same old houses again.
+fn redo_upkeep(edit state: State, edit tx: Tx, client: Int) {
+  state.hear_from(edit tx, client)
+  state.forget_old_houses()
+}
+
+fn refuse(edit state: State, edit tx: Tx, client: Int, refusal: Refusal, verdict: Verdict) {
+  match verdict {
+    :may_stay => state.tell(edit tx, client, "Sorry, {refusal.message}")
+    :thrown_out(farewell) => state.dismiss(edit tx, client, farewell)
+  }
+}
+
 // The listener calls this whenever a connection ends, unless handle_connection returned normally.
 pub fn send_goodbye(socket: net.Conn, reason: listener.EndReason) {
   _ = Net.write(socket, match reason {
     :full => "The server is full. Try again later.\n"
     :draining => "The server is stopping.\n"
     :idle => "You were silent for too long.\n"
-    :too_long => "That line was too long.\n"
+    :too_long => return  // handle_connection answers that itself.
     :stopped(_) | :closed | :aborted => return
   })
 }

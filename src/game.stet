@@ -24,6 +24,14 @@ pub type Phase =
   | pointing(Pointing)
   | over
 
+// How far a week has got. Each stage asks for new moves, and no stage comes twice.
+pub type Stage =
+  | ranking
+  | writing(day: Int, turn: Int)
+  | picking(day: Int)
+  | pointing(day: Int, round: Int)
+  | over
+
 pub type Event =
   | moved(seat: Int, move: Move)
   | day_began(day: Int)
@@ -58,6 +66,17 @@ pub fn Game.new(size: HouseSize) -> Game {
   claim result.phase is :ranking(rankings) and every ranking in rankings { ranking is none }
 
   Game { size, phase: :ranking(List.filled(size, none)) }
+}
+
+pub fn Game.stage(self) -> Stage {
+  day = @days.size
+  match @phase {
+    :ranking(_) => :ranking
+    :writing(teller) => :writing(day, teller.writings.size)
+    :picking(_, _) => :picking(day)
+    :pointing(pointing) => :pointing(day, pointing.board.rounds_played)
+    :over => :over
+  }
 }
 
 // The first writer is one seat further on each day.

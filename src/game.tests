@@ -60,11 +60,20 @@ test "any week has seven fair days, and the least miserable win" (size: HouseSiz
   var game = Game(size), rng = random.new(seed), days = 0, totals = List.filled(size, 0)
   var orders = Map<Int, List<Chore>>(), picks = Map<Int, Pick>(), under = Map<Int, Chore>()
   var dealt = Map<Int, Chore>(), lists = Map<Int, List<Chore>>(), pointed = Map<Int, Chore>()
+  var stages: List<Stage> = [game.stage()]
   while game.phase is not :over {
     before = copy game
     events = game.play(rng.below(size), random_move(before, edit rng)) catch _ {
       expect game == before
       continue
+    }
+
+    // Each writing begins a new stage, but a secret move only does if something comes of it.
+    if events is [:moved(_, :rank(_) | :pick(_) | :point(_))] {
+      expect game.stage() == before.stage()
+    } else {
+      expect not stages.has(game.stage())
+      stages.push(game.stage())
     }
 
     for event in events {

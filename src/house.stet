@@ -3,7 +3,7 @@ import random
 import rate_limit { Bucket, BucketLimit }
 import sha256
 import ./commands { Action }
-import ./game { Event, Game, HouseSize, max_housemates, min_housemates, Move }
+import ./game { Event, Game, HouseSize, max_housemates, min_housemates, Move, Stage }
 import ./narration { look_alike, same_own_move, View }
 import ./refusal { Refusal }
 import ./stand_in
@@ -223,7 +223,7 @@ fn House.start(edit self, seat: Int, now: MonotonicTime) fails Refusal {
   @game = Game(size)
   @weeks_started += 1
   @tell_everyone("{starter} starts the week. Round the table: {@names().join(", ")}.")
-  @prompt_awaited(now)
+  @begin_stage(now)
 }
 
 fn House.skip(edit self, name: Str, now: MonotonicTime) fails Refusal {
@@ -254,37 +254,36 @@ fn House.hand_to_stand_in(edit self, seat: Int, now: MonotonicTime) {
       and every other, was in old @members { other == seat or house.members[other] == was }
   }
 
+  earlier = @stage()
   @members[seat].has_stand_in = true
-  if @play_stand_ins() { @prompt_awaited(now) }
+  @play_stand_ins()
+  if @stage() != earlier { @begin_stage(now) }
 }
 
 fn House.play(edit self, seat: Int, move: Move, now: MonotonicTime) fails Refusal {
   claim if succeeds { House.make_move(_, seat, move) returned _ }
 
-  has_moved_on = @make_move(seat, move)
-  if @play_stand_ins() or has_moved_on { @prompt_awaited(now) }
+  earlier = @stage()
+  @make_move(seat, move)
+  @play_stand_ins()
+  if @stage() != earlier { @begin_stage(now) }
 }
 
-// Returns true if the turn or the phase has changed, so that there's a new move to ask for.
-fn House.make_move(edit self, seat: Int, move: Move) -> Bool fails Refusal {
+fn House.make_move(edit self, seat: Int, move: Move) fails Refusal {
   edit game = @game else fail Refusal.not_started
   limit: BacklogLimit = if game.is_waiting_for(seat) { :exempt(@weeks_started) } else { :applies }
   events = game.play(seat, move)
   is_over = game.phase is :over
   @announce(events, limit)
   if is_over { @end_week() }
-  move is :write(_) or events.size > 1
 }
 
-// Plays until the game is only waiting for people. Its result is like make_move's.
-fn House.play_stand_ins(edit self) -> Bool {
-  var has_moved_on = false
-  loop {
-    seat =
-      @awaited_seats().first_where(each => @members[each].has_stand_in) else return has_moved_on
-    move = stand_in.choose_move(@game else panic("a week is under way"), seat, edit @rng)
-    is_new = @make_move(seat, move) catch e { panic("a stand-in's move was refused: {e.name}") }
-    has_moved_on = has_moved_on or is_new
+// Plays until the game is only waiting for people.
+fn House.play_stand_ins(edit self) {
+  while @game is some(game) {
+    seat = game.awaited_seats().first_where(each => @members[each].has_stand_in) else return
+    move = stand_in.choose_move(game, seat, edit @rng)
+    @make_move(seat, move) catch e { panic("a stand-in's move was refused: {e.name}") }
   }
 }
 
@@ -298,7 +297,10 @@ fn House.end_week(edit self) {
   @tell_everyone(@lobby())
 }
 
-fn House.prompt_awaited(edit self, now: MonotonicTime) {
+fn House.stage(self) -> Stage? { @game?.stage() }
+
+// Asks for the new stage's moves, and starts the two minutes to make them.
+fn House.begin_stage(edit self, now: MonotonicTime) {
   @asked_at = now
   for seat in @awaited_seats() { @tell(seat, @view(seat).prompt()) }
 }

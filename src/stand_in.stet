@@ -7,7 +7,7 @@ import ./teller { flap_count, Pick, Writing }
 
 // It uses nothing that the housemate couldn't have seen.
 pub fn choose_move(game: Game, seat: Int, edit rng: random.Rng) -> Move {
-  require 0 <= seat < game.size, game.is_waiting_for(seat)
+  proved require 0 <= seat < game.size, game.is_waiting_for(seat)
   claim never panics
   claim is_allowed(game, seat, result)
 

@@ -126,10 +126,7 @@ pub fn House.disconnect(edit self, client: Int, now: MonotonicTime) {
     every later: MonotonicTime { @is_abandoned(later) == (later - now >= 10m) }
   }
 
-  seat = @seat_of(client)
-  if @game is none { return @move_out(seat) }
-  @members[seat].client = none
-  @left_at = now
+  seat = @leave(client, now) else return
   name = @members[seat].name
   when = if @is_yet_to_rank(seat) { " once they've had two minutes to rank" } else { "" }
   @tell_everyone("{name} has lost their connection. Wait for them to rejoin, or skip them{when}.")
@@ -139,12 +136,22 @@ pub fn House.quit(edit self, client: Int, now: MonotonicTime) {
   // You can only give up your own seat.
   claim before House.hand_to_stand_in(_, handed, _) { (old @members).get(handed)?.client == client }
 
-  seat = @seat_of(client)
-  if @game is none { return @move_out(seat) }
-  @members[seat].client = none
-  @left_at = now
+  seat = @leave(client, now) else return
   @tell_everyone("{@members[seat].name} walks out, and a stand-in takes over.")
   @hand_to_stand_in(seat, now)
+}
+
+// Returns the seat that's kept for this client. Between weeks there's none, and they move out.
+fn House.leave(edit self, client: Int, now: MonotonicTime) -> Int? {
+  seat = @seat_of(client)
+  if @game is none {
+    @move_out(seat)
+    return none
+  }
+
+  @members[seat].client = none
+  @left_at = now
+  seat
 }
 
 fn House.move_out(edit self, seat: Int) {

@@ -14,6 +14,15 @@ const day_names = ["Monday", "Tuesday", "Wednesday", "Thursday", "Friday", "Satu
 // A game as it's seen from one seat. `names` is in the order of the seats.
 pub data View { game: read Game, names: List<Text>, seat: Int }
 
+// All that a housemate may know of a closed flap. Only its writer is reminded of the chore.
+type SeenFlap = blank | own(Chore) | written_by(seat: Int)
+
+fn View.seen_flap(self, teller: Teller, flap: Int) -> SeenFlap {
+  turn = teller.writings.find_where(writing => writing.flap == flap) else return :blank
+  writer = @game.writer(turn)
+  if writer == @seat { :own(teller.writings[turn].chore) } else { :written_by(writer) }
+}
+
 // Describes an event of the move that has just been played.
 pub fn View.describe(self, event: Event) -> Text {
   // Everyone's totals are secret until then.
@@ -40,7 +49,7 @@ fn View.confirmation(self, move: Move) -> Text {
 pub fn View.landing(self, pick: Pick) -> Text? {
   :picking(teller, _) = @game.phase else return none
   place = if @game.foreseen_flap(@seat, pick) is some(flap) {
-    "to flap {flap}, {@flap_clause(teller, flap)}"
+    "to flap {flap}, {flap_clause(@names, @seen_flap(teller, flap))}"
   } else {
     "from wherever the count before yours ends"
   }
@@ -48,14 +57,11 @@ pub fn View.landing(self, pick: Pick) -> Text? {
   "That's {pick.steps()} steps, {place}."
 }
 
-// Like the flap's label, this only names the chore to its writer.
-fn View.flap_clause(self, teller: Teller, flap: Flap) -> Text {
-  turn = teller.writings.find_where(each => each.flap == flap) else panic("every flap is written")
-  writer = @game.writer(turn)
-  if writer == @seat {
-    "where you wrote {teller.writings[turn].chore.name}"
-  } else {
-    "which {@names[writer]} wrote"
+fn flap_clause(names: [Text], seen: SeenFlap) -> Text {
+  match seen {
+    :blank => panic("every flap is written")
+    :own(chore) => "where you wrote {chore.name}"
+    :written_by(writer) => "which {names[writer]} wrote"
   }
 }
 
@@ -250,16 +256,13 @@ fn drawing(labels: [Text]) -> Text {
 }
 
 fn View.flap_labels(self, teller: Teller) -> List<Text> {
-  List.filled_by(8, i => @flap_label(teller, i + 1))
+  List.filled_by(8, i => flap_label(@names, i + 1, @seen_flap(teller, i + 1)))
 }
 
-// A flap shows who wrote on it, and only its writer is reminded of the chore.
-fn View.flap_label(self, teller: Teller, flap: Int) -> Text {
-  turn = teller.writings.find_where(writing => writing.flap == flap) else return "{flap}"
-  writer = @game.writer(turn)
-  if writer == @seat {
-    "{flap} {teller.writings[turn].chore.name}"
-  } else {
-    "{flap} ({@names[writer]})"
+fn flap_label(names: [Text], flap: Int, seen: SeenFlap) -> Text {
+  match seen {
+    :blank => "{flap}"
+    :own(chore) => "{flap} {chore.name}"
+    :written_by(writer) => "{flap} ({names[writer]})"
   }
 }

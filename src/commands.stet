@@ -58,7 +58,7 @@ pub fn parse(line: [u8]) -> Command fails Refusal {
     ["skip", name] => :act(:skip(name))
     ["skip", ..] => fail Refusal.skip_usage
     ["say", _, ..] => :act(:say((typed.cut(' ').1 else fail Refusal.unknown_command).trim()))
-    else => :act(parse_move_or_try(lowered.replace(",", " ").words().list()))
+    else => :act(parse_game_action(lowered.replace(",", " ").words().list()))
   }
 }
 
@@ -84,44 +84,41 @@ fn is_letter_at(chars: [Char], at: Int) -> Bool {
   chars.get(at) is some(c) and unicode.is_letter(c)
 }
 
-fn parse_move_or_try(words: [Str]) -> Action fails Refusal {
-  if words is not ["try", ..] { return :play(parse_move(words)) }
-  :try_pick(parse_pick(words[1..]) else fail Refusal.try_usage)
-}
-
-fn parse_move(words: [Str]) -> Move fails Refusal {
+// These are the commands in which a comma counts as a space.
+fn parse_game_action(words: [Str]) -> Action fails Refusal {
   match words {
-    ["rank", ..] => {
-      :rank(Ranking.of(words[1..].map(word => parse_chore(word))) else fail Refusal.rank_usage)
-    }
-    ["write", chore, flap] => {
-      :write(Writing {
-        chore: parse_chore(chore),
-        flap: parse_flap(flap) else fail Refusal.write_usage,
-      })
-    }
+    ["rank", ..] => :play(:rank(Ranking.of(parse_chores(words[1..])) else fail Refusal.rank_usage))
+    ["write", chore, flap] => :play(:write(parse_writing(chore, flap)))
     ["write", ..] => fail Refusal.write_usage
-    ["pick", ..] => :pick(parse_pick(words[1..]) else fail Refusal.pick_usage)
+    ["pick", ..] => :play(:pick(parse_pick(words[1..]) else fail Refusal.pick_usage))
+    ["try", ..] => :try_pick(parse_pick(words[1..]) else fail Refusal.try_usage)
     // In "point to dishes", there's no telling whether "to" is the beginning of "toilet".
     ["point", ..] if words.has("to") or words.has("at") => fail Refusal.point_filler
-    ["point", _, ..] => :point(words[1..].map(word => parse_chore(word)))
+    ["point", _, ..] => :play(:point(parse_chores(words[1..])))
     ["point"] => fail Refusal.point_usage
     else => fail Refusal.unknown_command
   }
 }
 
+fn parse_writing(chore: Str, flap: Str) -> Writing fails Refusal {
+  Writing { chore: parse_chore(chore), flap: parse_number(flap) else fail Refusal.write_usage }
+}
+
 fn parse_pick(words: [Str]) -> Pick? {
   [word, number] = words else return none
   if not word.char_list().all(c => is_visible_letter(c)) { return none }
-  Pick { word, number: try parse_flap(number) }
+  Pick { word, number: try parse_number(number) }
 }
+
+fn parse_chores(words: [Str]) -> List<Chore> fails Refusal { words.map(word => parse_chore(word)) }
 
 // Any beginning of a chore's name will do.
 fn parse_chore(word: Str) -> Chore fails Refusal {
   Chore.all.first_where(chore => chore.name.starts_with(word)) else fail Refusal.no_such_chore
 }
 
-fn parse_flap(word: Str) -> Flap? { Flap.of(try word.parse_digits(10)) }
+// A flap and a pick's number are both one of the numbers on the teller.
+fn parse_number(word: Str) -> Flap? { Flap.of(try word.parse_digits(10)) }
 
 fn is_name(word: Str) -> Bool {
   word.char_count() <= max_name_length

@@ -83,15 +83,15 @@ pub fn Game.stage(self) -> Stage {
 pub fn Game.writer(self, turn: Int) -> Int { (@days.size + turn) % @size }
 
 // Counting goes the other way round, so the first to write is the last to be counted. That order is
-// its own inverse: this gives both a turn's seat and a seat's turn.
-fn Game.counting_order(self, at: Int) -> Int { (@days.size + @size - 1 - at) % @size }
+// its own inverse, so counting_seats gives both a turn's seat and a seat's turn.
+fn Game.counted_seat(self, turn: Int) -> Int { (@days.size + @size - 1 - turn) % @size }
 
 pub fn Game.counting_seats(self) -> List<Int> {
   claim result.size == @size
   claim every turn, seat in result { seat == counted_at(self, turn) }
   claim every turn, seat in result { 0 <= seat < @size and result[seat] == turn }
 
-  List.filled_by(@size, turn => @counting_order(turn))
+  List.filled_by(@size, turn => @counted_seat(turn))
 }
 
 // Monday's count begins at flap 1, Tuesday's at flap 2, and so on.
@@ -104,7 +104,7 @@ pub fn Game.foreseen_flap(self, seat: Int, pick: Pick) -> Flap? {
   claim (result is not none) == (seat == counted_at(self, 0))
   claim if result is not none { result == teller.counted_flap(Fold(@days.size + 1), pick) }
 
-  if seat != @counting_order(0) { return none }
+  if seat != @counted_seat(0) { return none }
   var fold = Fold(@first_flap())
   fold.open(pick)
 }

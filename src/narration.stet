@@ -32,7 +32,7 @@ pub fn View.describe(self, event: Event) -> Text {
     :moved(mover, move) if mover == @seat => @confirmation(move)
     :moved(mover, move) => "{@names[mover]} {seen_by_others(move)}."
     :day_began(day) => @morning(day)
-    :dealt(owner, opening) => count(@names[owner], opening)
+    :dealt(owner, opening) => opening_news(@names[owner], opening)
     :rounds_played(played) => played.map(round => round_news(@names, round)).join("\n")
     :day_ended(board) => "{evening(@names, board)}\n{@own_misery(board)}"
     :week_ended => standings(@names, @game.totals(), @game.winners())
@@ -95,15 +95,15 @@ fn numbers(flaps: [Flap]) -> Text { flaps.map(flap => "{flap}").join(" ") }
 fn names_of(names: [Text], seats: [Int]) -> List<Text> { seats.map(seat => names[seat]) }
 
 fn View.morning(self, day: Int) -> Text {
-  "\n=== {day_names[day]} ===\n{@names[@game.writer(0)]} writes first. {@counting_order()}"
+  "\n=== {day_names[day]} ===\n{@names[@game.writer(0)]} writes first. {@counting_sentence()}"
 }
 
-fn View.counting_order(self) -> Text {
+fn View.counting_sentence(self) -> Text {
   order = names_of(@names, @game.counting_seats()).join(", then ")
   "The count will begin at flap {@game.first_flap()}, for {order}."
 }
 
-fn count(name: Str, opening: Opening) -> Text {
+fn opening_news(name: Str, opening: Opening) -> Text {
   Opening { fold, pick, found } = opening
   letters = pick.word.char_list().map(letter => "{unicode.upper_char(letter)}").join("-")
   """
@@ -219,7 +219,7 @@ pub fn View.prompt(self) -> Text {
 }
 
 fn View.teller_and_order(self, teller: Teller) -> Text {
-  "{drawing(@flap_labels(teller))}\n{@counting_order()}"
+  "{drawing(@flap_labels(teller))}\n{@counting_sentence()}"
 }
 
 fn View.ranking(self) -> read Ranking { @game.rankings[@seat] }

@@ -22,7 +22,7 @@ These add to SPEC.md and README.md.
 - **Order.** The first writer moves one seat on each day, and counting goes in the opposite order to the first round of writing. Monday's count begins at flap 1, Tuesday's at flap 2, and so on.
 - **The starting fold** is the flaps that are still closed, in the order that they'll be counted. It's shown with every count.
 - **Changing a move.** A ranking or a pick can be changed until the last one is in.
-- **The line of steps** gives a count's letters plus its number. For the first to be counted, it adds the flap and who wrote it, or the chore if it's their own, even one that was written for them. For everyone else it ends `from wherever the count before yours ends.`, whoever has picked. It follows each confirmation of your pick or your stand-in's, except for the day's last pick. `try` gives just that line. It takes the same words and numbers as `pick`, and works all through picking and at no other time.
+- **The line of steps** gives a count's letters plus its number. For the first to be counted, it adds the flap and who wrote it, or the chore if it's their own, even one that was written for them. For everyone else it ends `from wherever the count before yours ends.`, whoever has picked. It follows each confirmation of your pick or your stand-in's, except for the day's last pick. `try` gives just that line. It takes the same words and numbers as `pick`, and works all through picking and at no other time. `help` and the prompt to pick mention it.
 - **A list** to point at lasts for that day. Each chore has to be in play and ranked no worse than your own, none may come twice, and your own may only come last. Otherwise, or if you're settled, the whole line is refused and your earlier list stands. So is a line with `to` or `at` anywhere in it, whose refusal says to leave the word out, and that `t` stands for the toilet.
 - **Asking.** If your list runs out you're asked again even with nothing to gain, since being passed over would give your ranking away. The prompt only offers chores in play. A round is played as soon as nobody needs asking.
 - **News of rounds.** Later rounds are told under `Round 2!` and so on. Each but the day's last ends with who is still in play, in the order of the seats. `No circle closes, so nobody escapes.` only comes at the end of a day on which nobody swapped.
@@ -31,7 +31,7 @@ These add to SPEC.md and README.md.
 ### Being away
 - **`look` and `rejoin`** show the teller and the counting order during picking, and the deal during pointing, on one line in the order of the seats. From round 2 they add a line for who is settled and one for who is still in play. They repeat any ranking, pick or list of yours or your stand-in's that you may still change, in the words that confirmed it. A list loses the chores that have left play, and isn't shown if that leaves none. During a week, no line of theirs begins with `>` unless you're being asked.
 - **Seats.** Nobody can join in the middle of a week. Between weeks, losing your connection moves you out. Rejoining ends the seat's old connection, if it's still open.
-- **The two minutes** before a skip start again with each turn, phase and round, and when the first housemate comes back to an empty house. Only someone who is awaited can be skipped, and time alone never brings in a stand-in.
+- **The two minutes** before a skip start again with each turn, phase and round, and when the first housemate comes back to an empty house. Only someone who is awaited can be skipped, and time alone never brings in a stand-in. While your ranking is awaited, the refusal of a skip and the news that you're cut off both say that you get two minutes.
 - **A stand-in** ranks at random if you hadn't ranked, writes a random free chore under the first free flap, picks a random number, and points at your best chore in play once your own list has run out. It stops when you rejoin or type any line, even a `try` or one that's refused.
 - **An empty house** with no week under way is forgotten at once, even if its stand-ins have only just finished the week. In one that's kept, nothing moves. Its ten minutes start afresh each time that it empties, and neither a refused `join` nor a wrong key adds to them. A house that somebody is connected to is never forgotten.
 
